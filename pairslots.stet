@@ -1,3 +1,144 @@
 // Keeps pairs of a left key and a right key in slots, so that no key is in one slot twice.
 
 pub module
+
+import ./seats { Seats }
+
+// Names one pair, wherever it moves. A table never gives out an id twice, but nothing ties an id to
+// its table, so use it only with the one that it came from.
+pub type PairId { number: Int }
+
+pub PairId is Equal
+
+pub data Pair<Left, Right> { left: Left, right: Right, slot: Int }
+
+// Why a pair can't go in the slot that was asked for.
+pub type Clash = no_such_slot | left_is_busy(PairId) | right_is_busy(PairId)
+
+pub Clash is Shown {
+  fn text(self) -> Text {
+    match self {
+      :no_such_slot => "there is no such slot"
+      :left_is_busy(_) => "the left key already has a pair in that slot"
+      :right_is_busy(_) => "the right key already has a pair in that slot"
+    }
+  }
+}
+
+// The slots are numbered from 0 to slot_count - 1. Left keys and right keys are separate, even if
+// they're of one type and are equal.
+pub type PairSlots<Left: Key + Copy + Owned, Right: Key + Copy + Owned> {
+  pub readonly slot_count: Size,
+  pairs: Map<PairId, Pair<Left, Right>>,
+  lefts: Seats<Left, PairId>,
+  rights: Seats<Right, PairId>,
+  next_number: Int,
+}
+  // Each pair is found from both of its keys. A seat holds one id, so no two pairs can share one.
+  claim every id: PairId {
+    if @pairs.get(id) is some(pair) {
+      0 <= pair.slot < @slot_count
+        and id.number < @next_number
+        and @lefts.get(pair.left, pair.slot) == id
+        and @rights.get(pair.right, pair.slot) == id
+    }
+  }
+  // Nothing else is found.
+  claim every left: Left, slot: Int {
+    if @lefts.get(left, slot) is some(id) {
+      @pairs.get(id) is some(pair) and pair.left == left and pair.slot == slot
+    }
+  }
+  claim every right: Right, slot: Int {
+    if @rights.get(right, slot) is some(id) {
+      @pairs.get(id) is some(pair) and pair.right == right and pair.slot == slot
+    }
+  }
+
+pub fn PairSlots.new(slot_count: Size) -> PairSlots<Left, Right> {
+  claim result.slot_count == slot_count
+  claim every id: PairId { result.get(id) is none }
+
+  PairSlots { slot_count, pairs: Map(), lefts: Seats.new(), rights: Seats.new(), next_number: 0 }
+}
+
+// The number of pairs.
+pub fn PairSlots.size(self) -> Size { @pairs.size }
+
+// Returns none if the pair has been removed.
+pub fn PairSlots.get(self, id: PairId) -> read Pair<Left, Right>? { @pairs.get(id) }
+
+// The ids of all the pairs, in no particular order.
+pub fn PairSlots.ids(self) -> List<PairId> {
+  claim every id: PairId { result.has(id) == (@get(id) is not none) }
+
+  @pairs.keys()
+}
+
+// The pair that a left key has in a slot.
+pub fn PairSlots.id_by_left(self, left: read Left, slot: Int) -> PairId? { @lefts.get(left, slot) }
+
+// The pair that a right key has in a slot.
+pub fn PairSlots.id_by_right(self, right: read Right, slot: Int) -> PairId? {
+  @rights.get(right, slot)
+}
+
+// The partner that a left key has in a slot.
+pub fn PairSlots.right_of(self, left: read Left, slot: Int) -> read Right? {
+  from self
+
+  @pairs[try @id_by_left(left, slot)].right
+}
+
+// The partner that a right key has in a slot.
+pub fn PairSlots.left_of(self, right: read Right, slot: Int) -> read Left? {
+  from self
+
+  @pairs[try @id_by_right(right, slot)].left
+}
+
+// Adds a pair in the slot that the caller chooses, and moves nothing.
+pub fn PairSlots.add_at(edit self, take left: Left, take right: Right, slot: Int) -> PairId
+    fails Clash {
+  claim succeeds == (old self).is_open(old left, old right, slot)
+  claim if fails { identical(self, old self) }
+  claim @slot_count == old @slot_count
+  claim if succeeds {
+    (old self).get(result) is none
+      and @get(result) == Pair { left: old left, right: old right, slot }
+      and every id: PairId { id == result or @get(id) == (old self).get(id) }
+  }
+
+  if not 0 <= slot < @slot_count { fail :no_such_slot }
+  if @id_by_left(left, slot) is some(id) { fail :left_is_busy(id) }
+  if @id_by_right(right, slot) is some(id) { fail :right_is_busy(id) }
+  @insert(Pair { left, right, slot })
+}
+
+// Removes a pair and returns it, or returns none if it had already been removed. Nothing moves.
+pub fn PairSlots.remove(edit self, id: PairId) -> Pair<Left, Right>? {
+  claim result == (old self).get(id) and @get(id) is none
+  claim every other: PairId { other == id or @get(other) == (old self).get(other) }
+  claim @slot_count == old @slot_count
+
+  pair = try @pairs.swap_remove(id)
+  @lefts.clear(pair.left, pair.slot)
+  @rights.clear(pair.right, pair.slot)
+  pair
+}
+
+fn PairSlots.insert(edit self, take pair: Pair<Left, Right>) -> PairId {
+  proved require @is_open(pair.left, pair.right, pair.slot)
+
+  id = PairId { number: @next_number }
+  @next_number += 1
+  @lefts.put(pair.left, pair.slot, id)
+  @rights.put(pair.right, pair.slot, id)
+  @pairs[id] = pair
+  id
+}
+
+// Whether a slot exists, and neither key has a pair in it.
+pub spec fn PairSlots.is_open(self, left: Left, right: Right, slot: Int) -> Bool {
+  0 <= slot < @slot_count and @id_by_left(left, slot) is none and @id_by_right(right, slot) is none
+}

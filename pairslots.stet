@@ -4,6 +4,8 @@ pub module
 
 import ./seats { Seats }
 
+part room
+
 // Names one pair, wherever it moves. A table never gives out an id twice, but nothing ties an id to
 // its table, so use it only with the one that it came from.
 pub type PairId { number: Int }
@@ -11,6 +13,24 @@ pub type PairId { number: Int }
 pub PairId is Equal
 
 pub data Pair<Left, Right> { left: Left, right: Right, slot: Int }
+
+// A pair that was already in the table, and has changed slots.
+pub data Move { id: PairId, from: Int, to: Int }
+
+// The moves happen all at once, so one pair's new slot may be another's old one.
+pub data Added { id: PairId, slot: Int, moves: List<Move> }
+
+// Why no slot could be found for a pair.
+pub type NoRoom = left_is_full | right_is_full
+
+pub NoRoom is Shown {
+  fn text(self) -> Text {
+    match self {
+      :left_is_full => "the left key has a pair in every slot"
+      :right_is_full => "the right key has a pair in every slot"
+    }
+  }
+}
 
 // Why a pair can't go in the slot that was asked for.
 pub type Clash = no_such_slot | left_is_busy(PairId) | right_is_busy(PairId)
@@ -97,6 +117,14 @@ pub fn PairSlots.left_of(self, right: read Right, slot: Int) -> read Left? {
   @pairs[try @id_by_right(right, slot)].left
 }
 
+// Adds a pair in the lowest slot that's free for both keys. If there's none, it makes one by
+// swapping two slots along the shortest chain of pairs that will do.
+pub fn PairSlots.add(edit self, take left: Left, take right: Right) -> Added fails NoRoom {
+  Room { slot, moves } = @find_room(left, right)
+  @apply(moves)
+  Added { id: @insert(Pair { left, right, slot }), slot, moves }
+}
+
 // Adds a pair in the slot that the caller chooses, and moves nothing.
 pub fn PairSlots.add_at(edit self, take left: Left, take right: Right, slot: Int) -> PairId
     fails Clash {
@@ -132,10 +160,24 @@ fn PairSlots.insert(edit self, take pair: Pair<Left, Right>) -> PairId {
 
   id = PairId { number: @next_number }
   @next_number += 1
+  @seat(id, pair)
+  id
+}
+
+// Every pair is taken out before any is put back, since each may need a seat that another leaves.
+fn PairSlots.apply(edit self, moves: [Move]) {
+  var lifted = List<Pair<Left, Right>>()
+  for move in moves {
+    lifted.push(@remove(move.id) else panic("a chain has no pair twice"))
+  }
+
+  for at, pair in take lifted { @seat(moves[at].id, Pair { ..pair, slot: moves[at].to }) }
+}
+
+fn PairSlots.seat(edit self, id: PairId, take pair: Pair<Left, Right>) {
   @lefts.put(pair.left, pair.slot, id)
   @rights.put(pair.right, pair.slot, id)
   @pairs[id] = pair
-  id
 }
 
 // Whether a slot exists, and neither key has a pair in it.

@@ -33,3 +33,63 @@ test "a removed pair frees both seats, and isn't mistaken for the next one there
   second = lessons.add_at("ann", 7, 0)
   expect lessons.remove(first) is none and lessons.ids() == [second]
 }
+
+// Makes a table from (left, right, slot) rows. The first row's id is id_of(0), and so on.
+fn table_of(slot_count: Size, rows: [(Int, Int, Int)]) -> PairSlots<Int, Int> {
+  var table = PairSlots<Int, Int>.new(slot_count)
+  for (left, right, slot) in rows { _ = table.add_at(left, right, slot) }
+  table
+}
+
+fn id_of(number: Int) -> PairId { PairId { number } }
+
+fn moved(number: Int, from: Int, to: Int) -> Move { Move { id: id_of(number), from, to } }
+
+test "a pair takes the lowest slot that's free for both keys" {
+  var table = table_of(Size(1 << 56), [(1, 8, 0), (2, 9, 1), (1, 7, 3)])
+  expect table.add(1, 9) == Added { id: id_of(3), slot: 2, moves: [] }
+  expect table.add(1, 9) == Added { id: id_of(4), slot: 4, moves: [] }
+}
+
+test "a key with no free slot is refused" {
+  var table = table_of(2, [(1, 9, 0), (1, 9, 1)])
+  before = table
+  expect table.add(1, each(8, 9)) fails NoRoom.left_is_full
+  expect table.add(2, 9) fails NoRoom.right_is_full
+  expect table == before
+}
+
+test "a table with no slots takes no pairs" {
+  var table = table_of(0, [])
+  expect table.add(1, 1) fails NoRoom.left_is_full
+}
+
+// Left key 1 starts a chain of three pairs, and right key 9 one of two.
+const two_chains = [(1, 11, 0), (2, 11, 1), (2, 12, 0), (3, 9, 1), (3, 13, 0)]
+
+test "the shorter of two chains is swapped, whichever side it's on" {
+  var table = table_of(2, two_chains)
+  expect table.add(1, 9) == Added { id: id_of(5), slot: 1, moves: [moved(3, 1, 0), moved(4, 0, 1)] }
+  expect table.right_of(3, 0) == 9 and table.left_of(13, 1) == 3 and table.left_of(13, 0) is none
+
+  var mirror = table_of(2, two_chains.map(((left, right, slot)) => (right, left, slot)))
+  expect mirror.add(9, 1).moves == [moved(3, 1, 0), moved(4, 0, 1)]
+}
+
+test "a shorter chain is found in a higher pair of slots" {
+  var table = table_of(3, two_chains + [(4, 9, 2)])
+  expect table.add(1, 9) == Added { id: id_of(6), slot: 2, moves: [moved(5, 2, 0)] }
+}
+
+test "every teacher can meet every class with no slot to spare" {
+  n = each(1..10)
+  var table = PairSlots<Int, Int>.new(n)
+  for at in 0..n * n { _ = table.add(at / n, at % n) }
+  for left in 0..n {
+    expect Set.of(List.filled_by(n, slot => partner(table, left, slot))).size == n
+  }
+}
+
+fn partner(table: PairSlots<Int, Int>, left: Int, slot: Int) -> Int {
+  table.right_of(left, slot) else panic("every seat is taken")
+}

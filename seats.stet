@@ -16,6 +16,38 @@ pub fn Seats.get(self, key: read K, slot: Int) -> V? {
   value
 }
 
+// The lowest slot below `end` that's free both for `key` here and for `other_key` in `other`.
+pub fn Seats.first_free_with<K: Key + Copy + Owned, V: Plain, O: Key + Copy + Owned>(
+  self,
+  key: read K,
+  other: Seats<O, V>,
+  other_key: read O,
+  end: Size,
+) -> Int? {
+  row = @rows.get(key)
+  other_row = other.rows.get(other_key)
+  for slot in 0..end {
+    if is_free(row, slot) and is_free(other_row, slot) { return slot }
+  }
+
+  none
+}
+
+// The slots below `end` that are free for a key, in order.
+pub fn Seats.free_slots(self, key: read K, end: Size) -> List<Int> {
+  row = @rows.get(key)
+  var free = List<Int>()
+  for slot in 0..end {
+    if is_free(row, slot) { free.push(slot) }
+  }
+
+  free
+}
+
+fn is_free<V: Plain>(row: read Map<Int, V>?, slot: Int) -> Bool {
+  not (row is some(taken) and taken.has(slot))
+}
+
 pub fn Seats.put(edit self, key: read K, slot: Int, value: V) {
   claim every any_key: K, any_slot: Int {
     @get(any_key, any_slot)

@@ -12,7 +12,7 @@ pub type PairId { number: Int }
 
 pub PairId is Equal
 
-pub data Pair<Left, Right> { left: Left, right: Right, slot: Int }
+pub data Pair<Left, Right> { left: Left, right: Right, slot: Int, is_pinned: Bool = false }
 
 // A pair that was already in the table, and has changed slots.
 pub data Move { id: PairId, from: Int, to: Int }
@@ -21,13 +21,14 @@ pub data Move { id: PairId, from: Int, to: Int }
 pub data Added { id: PairId, slot: Int, moves: List<Move> }
 
 // Why no slot could be found for a pair.
-pub type NoRoom = left_is_full | right_is_full
+pub type NoRoom = left_is_full | right_is_full | chains_are_pinned
 
 pub NoRoom is Shown {
   fn text(self) -> Text {
     match self {
       :left_is_full => "the left key has a pair in every slot"
       :right_is_full => "the right key has a pair in every slot"
+      :chains_are_pinned => "every chain that would make room has a pinned pair in it"
     }
   }
 }
@@ -43,6 +44,13 @@ pub Clash is Shown {
       :right_is_busy(_) => "the right key already has a pair in that slot"
     }
   }
+}
+
+// The pair has been removed.
+pub data NoSuchPair {}
+
+pub NoSuchPair is Shown {
+  fn text(self) -> Text { "there is no such pair" }
 }
 
 // The slots are numbered from 0 to slot_count - 1. Left keys and right keys are separate, even if
@@ -118,7 +126,7 @@ pub fn PairSlots.left_of(self, right: read Right, slot: Int) -> read Left? {
 }
 
 // Adds a pair in the lowest slot that's free for both keys. If there's none, it makes one by
-// swapping two slots along the shortest chain of pairs that will do.
+// swapping two slots along the shortest chain of unpinned pairs that will do.
 pub fn PairSlots.add(edit self, take left: Left, take right: Right) -> Added fails NoRoom {
   Room { slot, moves } = @find_room(left, right)
   @apply(moves)
@@ -155,6 +163,23 @@ pub fn PairSlots.remove(edit self, id: PairId) -> Pair<Left, Right>? {
   pair
 }
 
+// Keeps a pair in its slot until it's unpinned or removed.
+pub fn PairSlots.pin(edit self, id: PairId) fails NoSuchPair {
+  claim fails == ((old self).get(id) is none)
+  claim if succeeds { @is_repinned(old self, id, true) } else { identical(self, old self) }
+
+  edit pair = @pairs.get(id) else fail NoSuchPair {}
+  pair.is_pinned = true
+}
+
+pub fn PairSlots.unpin(edit self, id: PairId) fails NoSuchPair {
+  claim fails == ((old self).get(id) is none)
+  claim if succeeds { @is_repinned(old self, id, false) } else { identical(self, old self) }
+
+  edit pair = @pairs.get(id) else fail NoSuchPair {}
+  pair.is_pinned = false
+}
+
 fn PairSlots.insert(edit self, take pair: Pair<Left, Right>) -> PairId {
   proved require @is_open(pair.left, pair.right, pair.slot)
 
@@ -183,4 +208,17 @@ fn PairSlots.seat(edit self, id: PairId, take pair: Pair<Left, Right>) {
 // Whether a slot exists, and neither key has a pair in it.
 pub spec fn PairSlots.is_open(self, left: Left, right: Right, slot: Int) -> Bool {
   0 <= slot < @slot_count and @id_by_left(left, slot) is none and @id_by_right(right, slot) is none
+}
+
+// Whether one pair's pin has been set to `is_pinned`, and nothing else has changed.
+pub spec fn PairSlots.is_repinned(
+  self,
+  before: PairSlots<Left, Right>,
+  id: PairId,
+  is_pinned: Bool,
+) -> Bool {
+  @slot_count == before.slot_count
+    and before.get(id) is some(pair)
+    and @get(id) == Pair { ..pair, is_pinned }
+    and every other: PairId { other == id or @get(other) == before.get(other) }
 }

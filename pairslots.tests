@@ -93,3 +93,30 @@ test "every teacher can meet every class with no slot to spare" {
 fn partner(table: PairSlots<Int, Int>, left: Int, slot: Int) -> Int {
   table.right_of(left, slot) else panic("every seat is taken")
 }
+
+test "a pin anywhere in the shorter chain makes way for the longer one" {
+  var table = table_of(2, two_chains)
+  table.pin(id_of(each(3, 4)))
+  expect table.add(1, 9)
+    == Added { id: id_of(5), slot: 0, moves: [moved(0, 0, 1), moved(1, 1, 0), moved(2, 0, 1)] }
+}
+
+test "a pair is refused while every chain has a pin, and nothing changes" {
+  var table = table_of(2, two_chains)
+  table.pin(id_of(each(0, 1, 2)))
+  table.pin(id_of(4))
+  before = table
+  expect table.add(1, 9) fails NoRoom.chains_are_pinned
+  expect table == before
+
+  table.unpin(id_of(4))
+  expect table.add(1, 9).moves.size == 2
+}
+
+test "a pinned pair can be removed, and then can't be pinned or unpinned" {
+  var table = table_of(1, [(1, 9, 0)])
+  table.pin(id_of(0))
+  expect table.remove(id_of(0))?.is_pinned == true
+  expect table.pin(id_of(0)) fails NoSuchPair {}
+  expect table.unpin(id_of(0)) fails NoSuchPair {}
+}

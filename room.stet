@@ -16,7 +16,7 @@ type Room { slot: Int, moves: List<Move> }
 // would move to that key's free slot `spare`.
 type Route { first: PairId, side: Side, wanted: Int, spare: Int }
 
-type Walk = usable(List<Move>) | too_long
+type Walk = usable(List<Move>) | pinned | too_long
 
 fn PairSlots.find_room(self, left: Left, right: Right) -> Room fails NoRoom {
   if @lefts.first_free_with(left, @rights, right, @slot_count) is some(slot) {
@@ -32,21 +32,26 @@ fn PairSlots.find_room(self, left: Left, right: Right) -> Room fails NoRoom {
   // The limit doubles, so that no chain is followed much further than the shortest one goes.
   var limit = 1
   loop {
-    var best: Room? = none
+    var best: Room? = none, has_longer = false
     for a in left_free {
       for b in right_free {
         for side in [Side.right, Side.left] {
           route = @route(left, right, side, a, b)
-          if @walk(route, limit) is :usable(moves) {
-            if moves.size == 1 { return Room { slot: route.wanted, moves } }
-            limit = moves.size - 1
-            best = Room { slot: route.wanted, moves }
+          match @walk(route, limit) {
+            :usable(moves) => {
+              if moves.size == 1 { return Room { slot: route.wanted, moves } }
+              limit = moves.size - 1
+              best = Room { slot: route.wanted, moves }
+            }
+            :too_long => has_longer = true
+            :pinned => {}
           }
         }
       }
     }
 
     if best is some(room) { return room }
+    if not has_longer { fail :chains_are_pinned }
     limit *= 2
   }
 }
@@ -72,8 +77,10 @@ fn PairSlots.walk(self, route: Route, limit: Int) -> Walk {
   var moves = List<Move>(), next: PairId? = route.first
   while next is some(id) {
     if moves.size == limit { return :too_long }
+    pair = @pairs[id]
+    if pair.is_pinned { return :pinned }
     move = route.move(id, moves.size)
-    next = @id_beside(@pairs[id], route.exit(moves.size), move.to)
+    next = @id_beside(pair, route.exit(moves.size), move.to)
     moves.push(move)
   }
 

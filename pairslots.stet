@@ -46,6 +46,19 @@ pub Clash is Shown {
   }
 }
 
+// Why a slot couldn't be emptied, with the pair that couldn't leave it.
+pub type NotEmptied = no_such_slot | pinned(PairId) | stuck(PairId, NoRoom)
+
+pub NotEmptied is Shown {
+  fn text(self) -> Text {
+    match self {
+      :no_such_slot => "there is no such slot"
+      :pinned(_) => "a pair is pinned in that slot"
+      :stuck(_, reason) => "a pair has nowhere else to go: {reason}"
+    }
+  }
+}
+
 // The pair has been removed.
 pub data NoSuchPair {}
 
@@ -96,11 +109,26 @@ pub fn PairSlots.size(self) -> Size { @pairs.size }
 // Returns none if the pair has been removed.
 pub fn PairSlots.get(self, id: PairId) -> read Pair<Left, Right>? { @pairs.get(id) }
 
-// The ids of all the pairs, in no particular order.
+// The ids of all the pairs, oldest first.
 pub fn PairSlots.ids(self) -> List<PairId> {
   claim every id: PairId { result.has(id) == (@get(id) is not none) }
 
-  @pairs.keys()
+  @pairs.keys().sorted_by(id => id.number)
+}
+
+// The ids of the pairs in one slot, oldest first.
+pub fn PairSlots.ids_in(self, slot: Int) -> List<PairId> {
+  claim every id: PairId {
+    result.has(id) == (@get(id) is some(pair) and pair.slot == slot)
+  }
+
+  var ids = List<PairId>()
+  for id, pair in @pairs {
+    if pair.slot == slot { ids.push(id) }
+  }
+
+  ids.sort_by(id => id.number)
+  ids
 }
 
 // The pair that a left key has in a slot.
@@ -180,6 +208,36 @@ pub fn PairSlots.unpin(edit self, id: PairId) fails NoSuchPair {
   pair.is_pinned = false
 }
 
+// Moves all the pairs out of a slot, oldest first, by finding room for each as `add` would. It
+// returns one move for each pair that ends up in another slot. The slot stays open for later pairs.
+pub fn PairSlots.empty_slot(edit self, slot: Int) -> List<Move> fails NotEmptied {
+  if not 0 <= slot < @slot_count { fail :no_such_slot }
+  leaving = @ids_in(slot)
+  if leaving.first_where(id => @pairs[id].is_pinned) is some(id) { fail :pinned(id) }
+
+  // A pair may move several times, so this has where each one started and where it is now.
+  var journeys = Map<PairId, Move>()
+  for id in leaving {
+    moves = @move_out(id) catch reason {
+      @apply(journeys.values().map(move => Move { id: move.id, from: move.to, to: move.from }))
+      fail :stuck(id, reason)
+    }
+
+    for move in moves { journeys.get_or_insert(move.id, move).to = move.to }
+  }
+
+  journeys.values().filter(move => move.from != move.to)
+}
+
+// The pair's own slot isn't free for either of its keys, so no chain moves anything into it.
+fn PairSlots.move_out(edit self, id: PairId) -> List<Move> fails NoRoom {
+  pair = @pairs[id]
+  room = @find_room(pair.left, pair.right)
+  moves = room.moves + [Move { id, from: pair.slot, to: room.slot }]
+  @apply(moves)
+  moves
+}
+
 fn PairSlots.insert(edit self, take pair: Pair<Left, Right>) -> PairId {
   proved require @is_open(pair.left, pair.right, pair.slot)
 
@@ -193,7 +251,7 @@ fn PairSlots.insert(edit self, take pair: Pair<Left, Right>) -> PairId {
 fn PairSlots.apply(edit self, moves: [Move]) {
   var lifted = List<Pair<Left, Right>>()
   for move in moves {
-    lifted.push(@remove(move.id) else panic("a chain has no pair twice"))
+    lifted.push(@remove(move.id) else panic("no pair is moved twice at once"))
   }
 
   for at, pair in take lifted { @seat(moves[at].id, Pair { ..pair, slot: moves[at].to }) }

@@ -120,3 +120,33 @@ test "a pinned pair can be removed, and then can't be pinned or unpinned" {
   expect table.pin(id_of(0)) fails NoSuchPair {}
   expect table.unpin(id_of(0)) fails NoSuchPair {}
 }
+
+test "a slot is emptied by way of a chain, and can be used again" {
+  var table = table_of(3, two_chains + [(1, 9, 2)])
+  expect table.empty_slot(2) == [moved(3, 1, 0), moved(4, 0, 1), moved(5, 2, 1)]
+  expect table.ids_in(2) == [] and table.empty_slot(2) == []
+  expect table.add(1, 9).slot == 2
+}
+
+test "a pair that moves twice is reported once" {
+  // Pair 0 goes to slot 0, and is then in the way of pair 1.
+  var table = table_of(3, [(1, 11, 2), (2, 12, 2), (1, 12, 1), (2, 13, 0), (3, 13, 1)])
+  table.pin(id_of(4))
+  expect table.empty_slot(2) == [moved(0, 2, 1), moved(2, 1, 0), moved(1, 2, 1)]
+}
+
+test "a slot that doesn't exist, or has a pinned pair, isn't emptied" {
+  var table = table_of(2, [(1, 11, 1), (2, 12, 1)])
+  table.pin(id_of(1))
+  before = table
+  expect table.empty_slot(each(-1, 2)) fails NotEmptied.no_such_slot
+  expect table.empty_slot(1) fails NotEmptied.pinned(id_of(1))
+  expect table == before
+}
+
+test "if a later pair can't leave, the earlier ones are put back" {
+  var table = table_of(3, two_chains + [(1, 9, 2), (7, 17, 0), (7, 17, 1), (7, 17, 2)])
+  before = table
+  expect table.empty_slot(2) fails NotEmptied.stuck(id_of(8), :left_is_full)
+  expect table == before and table.ids() == before.ids()
+}

@@ -1,0 +1,227 @@
+// Runs the package beside a plain list of pairs, which changes only as the package says that it
+// has. The model knows nothing of walks or indexes: a chain is whatever a flood fill reaches.
+import pairslots { Move, NoRoom, Pair, PairId, PairSlots }
+import random
+
+data Row { id: PairId, left: Int, right: Int, slot: Int, is_pinned: Bool = false }
+
+type Model { slot_count: Int, rows: List<Row> = [] }
+
+fn Model.left_row(self, left: Int, slot: Int) -> Row? {
+  try @rows.first_where(row => row.left == left and row.slot == slot)
+}
+
+fn Model.right_row(self, right: Int, slot: Int) -> Row? {
+  try @rows.first_where(row => row.right == right and row.slot == slot)
+}
+
+fn Model.is_open(self, left: Int, right: Int, slot: Int) -> Bool {
+  0 <= slot < @slot_count and @left_row(left, slot) is none and @right_row(right, slot) is none
+}
+
+fn Model.full_side(self, left: Int, right: Int) -> NoRoom? {
+  if @rows.count(row => row.left == left) == @slot_count { return :left_is_full }
+  if @rows.count(row => row.right == right) == @slot_count { return :right_is_full }
+  none
+}
+
+// The rows in slots a and b that are joined to `start`.
+fn Model.flood(self, start: Row, a: Int, b: Int) -> List<Row> {
+  var reached: List<Row> = [start]
+  loop {
+    next = @rows.first_where(row => {
+      (row.slot == a or row.slot == b)
+        and not reached.has(row)
+        and reached.any(other => other.left == row.left or other.right == row.right)
+    }) else return reached
+
+    reached.push(next)
+  }
+}
+
+// Tries every swap that starts at one of the two keys, and sees which of them leave a slot open.
+fn Model.fewest_moves(self, left: Int, right: Int) -> Int? {
+  slots = List.filled_by(@slot_count, slot => slot)
+  if slots.any(slot => @is_open(left, right, slot)) { return 0 }
+  var sizes = List<Int>()
+  for start in @rows.filter(row => row.left == left or row.right == right) {
+    for other in slots.filter(slot => slot != start.slot) {
+      chain = @flood(start, start.slot, other)
+      if chain.any(row => row.is_pinned) { continue }
+      var swapped = self
+      swapped.make(chain.map(row => {
+        Move { id: row.id, from: row.slot, to: start.slot + other - row.slot }
+      }))
+
+      if slots.any(slot => swapped.is_open(left, right, slot)) { sizes.push(chain.size) }
+    }
+  }
+
+  sizes.min()
+}
+
+fn Model.make(edit self, moves: [Move]) {
+  expect Set.of(moves.map(move => move.id)).size == moves.size
+  for move in moves {
+    edit row = @rows.first_where(row => row.id == move.id) else panic("an unknown pair moved")
+    expect row.slot == move.from and move.to != move.from and not row.is_pinned
+    row.slot = move.to
+  }
+}
+
+// The counts show that a run has reached the hard cases.
+type Run {
+  table: PairSlots<Int, Int>,
+  model: Model,
+  key_count: Int,
+  longest_chain: Int = 0,
+  pinned_adds: Int = 0,
+  emptied: Int = 0,
+  pinned_empties: Int = 0,
+}
+
+fn Run.new(slot_count: Size, key_count: Int) -> Run {
+  Run { table: PairSlots.new(slot_count), model: Model { slot_count }, key_count }
+}
+
+fn Run.add(edit self, left: Int, right: Int) {
+  fewest = @model.fewest_moves(left, right)
+  added = @table.add(left, right) catch reason {
+    expect fewest is none and reason == (@model.full_side(left, right) else :chains_are_pinned)
+    if reason is :chains_are_pinned {
+      expect @model.rows.any(row => row.is_pinned)
+      @pinned_adds += 1
+    }
+
+    return
+  }
+
+  expect added.moves.size == fewest
+  for lower in 0..added.slot { expect not @model.is_open(left, right, lower) }
+  @longest_chain = max(@longest_chain, added.moves.size)
+  @model.make(added.moves)
+  @model.rows.push(Row { id: added.id, left, right, slot: added.slot })
+}
+
+fn Run.add_at(edit self, left: Int, right: Int, slot: Int) {
+  id = @table.add_at(left, right, slot) catch clash {
+    match clash {
+      :no_such_slot => expect not 0 <= slot < @model.slot_count
+      :left_is_busy(busy) => expect @model.left_row(left, slot)?.id == busy
+      :right_is_busy(busy) => expect @model.right_row(right, slot)?.id == busy
+    }
+
+    return
+  }
+
+  @model.rows.push(Row { id, left, right, slot })
+}
+
+fn Run.empty_slot(edit self, slot: Int) {
+  leaving = @model.rows.filter(row => row.slot == slot)
+  moves = @table.empty_slot(slot) catch reason {
+    match reason {
+      :no_such_slot => expect not 0 <= slot < @model.slot_count
+      :pinned(id) => expect leaving.any(row => row.id == id and row.is_pinned)
+      :stuck(id, why) => {
+        stuck = leaving.first_where(row => row.id == id) else panic("it wasn't in the slot")
+        expect why == (@model.full_side(stuck.left, stuck.right) else :chains_are_pinned)
+        if why is :chains_are_pinned {
+          expect @model.rows.any(row => row.is_pinned)
+          @pinned_empties += 1
+        }
+      }
+    }
+
+    return
+  }
+
+  @model.make(moves)
+  expect 0 <= slot < @model.slot_count and @model.rows.all(row => row.slot != slot)
+  if moves.size > leaving.size { @emptied += 1 }
+}
+
+fn Run.remove(edit self, pick: Int) {
+  if @model.rows.is_empty() { return }
+  row = @model.rows.remove(pick % @model.rows.size)
+  expect @table.remove(row.id) == row.pair() and @table.remove(row.id) is none
+}
+
+fn Run.toggle_pin(edit self, pick: Int) {
+  if @model.rows.is_empty() { return }
+  edit row = @model.rows[pick % @model.rows.size]
+  if row.is_pinned { @table.unpin(row.id) } else { @table.pin(row.id) }
+  row.is_pinned = not row.is_pinned
+}
+
+fn Row.pair(self) -> Pair<Int, Int> {
+  Pair { left: @left, right: @right, slot: @slot, is_pinned: @is_pinned }
+}
+
+fn Run.compare(self) {
+  rows = @model.rows
+  expect @table.size() == rows.size and @table.ids() == rows.map(row => row.id)
+  expect rows.all(row => 0 <= row.slot < @model.slot_count and @table.get(row.id) == row.pair())
+  expect Set.of(rows.map(row => (row.left, row.slot))).size == rows.size
+  expect Set.of(rows.map(row => (row.right, row.slot))).size == rows.size
+  for slot in -1..=@model.slot_count {
+    expect @table.ids_in(slot) == rows.filter(row => row.slot == slot).map(row => row.id)
+    for key in 0..@key_count {
+      expect @table.id_by_left(key, slot) == @model.left_row(key, slot)?.id
+      expect @table.right_of(key, slot) == @model.left_row(key, slot)?.right
+      expect @table.id_by_right(key, slot) == @model.right_row(key, slot)?.id
+      expect @table.left_of(key, slot) == @model.right_row(key, slot)?.left
+    }
+  }
+}
+
+type Few = Int where 0 <= it < 5
+type AnySlot = Int where -1 <= it <= 4
+type Step = add(Few, Few) | add_at(Few, Few, AnySlot) | remove(u8) | toggle_pin(u8) | empty(AnySlot)
+
+test "any calls agree with the model" (slot_count: Few, steps: List<Step>) {
+  var run = Run.new(slot_count, 5)
+  for step in steps {
+    match step {
+      :add(left, right) => run.add(left, right)
+      :add_at(left, right, slot) => run.add_at(left, right, slot)
+      :remove(pick) => run.remove(pick)
+      :toggle_pin(pick) => run.toggle_pin(pick)
+      :empty(slot) => run.empty_slot(slot)
+    }
+
+    run.compare()
+  }
+}
+
+// Generated steps seldom fill a table, so these runs keep one crowded.
+test "long runs on a crowded table agree with the model" {
+  (slot_count, key_count) = each((3, 20), (4, 12), (5, 9))
+  has_pins = each(false, true)
+  var run = Run.new(slot_count, key_count), rng = random.new(2027)
+  for _ in 0..800 {
+    for _ in 0..3 { run.add(rng.below(key_count), rng.below(key_count)) }
+    run.add_at(rng.below(key_count), rng.below(key_count), rng.below(slot_count))
+    if has_pins and rng.below(3) == 0 { run.toggle_pin(rng.below(1000)) }
+    run.compare()
+
+    // A slot can only be emptied if its keys have one to spare.
+    if rng.below(8) == 0 {
+      slot = rng.below(slot_count)
+      run.empty_slot(slot)
+      while run.model.rows.find_where(row => {
+        row.slot == slot and (row.is_pinned or run.model.full_side(row.left, row.right) is not none)
+      }) is some(at) {
+        run.remove(at)
+      }
+
+      run.empty_slot(slot)
+      run.compare()
+    }
+
+    run.remove(rng.below(1000))
+  }
+
+  expect run.longest_chain >= 4 and run.emptied > 0
+  if has_pins { expect run.pinned_adds > 0 and run.pinned_empties > 0 }
+}

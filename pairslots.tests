@@ -150,3 +150,11 @@ test "if a later pair can't leave, the earlier ones are put back" {
   expect table.empty_slot(2) fails NotEmptied.stuck(id_of(8), :left_is_full)
   expect table == before and table.ids() == before.ids()
 }
+
+test "a chain of thousands of pairs is followed to its end" {
+  n = 10_000
+  var table = table_of(2, [(-1, -1, 1)])
+  table.pin(id_of(0))
+  for at in 0..n { _ = table.add_at((at + 1) / 2, at / 2, at % 2) }
+  expect table.add(0, -1).moves == List.filled_by(n, at => moved(at + 1, at % 2, 1 - at % 2))
+}

@@ -1,0 +1,66 @@
+// Times large tables, in the shapes that make the most work, and checks what they end up holding.
+import pairslots { PairSlots }
+import random
+
+fn report(title: Str, start: MonotonicTime, moves: Int) {
+  Console.print("{title}: {(Clock.monotonic() - start).ms()} ms, {moves.with_commas()} moves")
+}
+
+// Gives each of `key_count` keys on each side `degree` pairs, in a random order.
+fn random_pairs(key_count: Size, degree: Size) -> List<(Int, Int)> {
+  var rng = random.new(1)
+  var lefts = List.filled_by(key_count * degree, at => at % key_count), rights = copy lefts
+  rng.shuffle(edit lefts)
+  rng.shuffle(edit rights)
+  List.filled_by(lefts.size, at => (lefts[at], rights[at]))
+}
+
+fn fill(title: Str, slot_count: Size, pairs: [(Int, Int)]) -> PairSlots<Int, Int> {
+  start = Clock.monotonic()
+  var table = PairSlots<Int, Int>.new(slot_count), moves = 0
+  for (left, right) in pairs { moves += table.add(left, right).moves.size }
+  report("{title}, {pairs.size.with_commas()} pairs in {slot_count} slots", start, moves)
+
+  for at, id in table.ids() {
+    (left, right) = pairs[at]
+    slot = table.get(id)?.slot else panic("a pair is lost")
+    if table.id_by_left(left, slot) != id or table.id_by_right(right, slot) != id {
+      panic("a pair isn't in its seats")
+    }
+  }
+
+  table
+}
+
+// Each key has half of the slots free, so there are as many chains to try as there can be.
+fn refuse_among_pins(slot_count: Size) {
+  var table = PairSlots<Int, Int>.new(slot_count)
+  for slot in 0..slot_count { table.pin(table.add_at(slot % 2, slot % 2, slot)) }
+  start = Clock.monotonic()
+  _ = table.add(0, 1) catch :chains_are_pinned {
+    report("one refusal, with every chain pinned in {slot_count} slots", start, 0)
+    return
+  }
+
+  panic("a pinned pair moved")
+}
+
+fn main() {
+  _ = fill("random and full", 40, random_pairs(25_000, 40))
+  _ = fill("random and full", 1000, random_pairs(1000, 1000))
+  _ = fill("all meet all, in order", 300, List.filled_by(90_000, at => (at / 300, at % 300)))
+  _ = fill("one key meets all", 20_000, List.filled_by(20_000, at => (0, at)))
+
+  // Each step joins a new pair to the end of a long chain, which mustn't be followed.
+  var links: List<(Int, Int)> = [(0, 0), (0, 1)]
+  for key in 1..500_000 { links.extend([(key, key + 1), (key, key)]) }
+  _ = fill("one long chain", 2, links)
+
+  refuse_among_pins(2000)
+
+  var table = fill("random with a slot to spare", 41, random_pairs(25_000, 40))
+  start = Clock.monotonic()
+  moves = table.empty_slot(0)
+  report("emptying its busiest slot", start, moves.size)
+  if not table.ids_in(0).is_empty() { panic("the slot isn't empty") }
+}

@@ -7,16 +7,15 @@
 
 part of pairslots
 
-type Side = left | right
-
 // A slot that's free for two keys once these moves have been made.
 type Room { slot: Int, moves: List<Move> }
 
-// A chain starts with the pair `first`, which is in the slot `wanted` at the key on `side`, and
-// would move to that key's free slot `spare`.
-type Route { first: PairId, side: Side, wanted: Int, spare: Int }
+// A chain that would free `slot`, which is one of the two that it swaps. It starts with the pair
+// that's in the way.
+type Route { slot: Int, first: PairId?, left_free: Int, right_free: Int }
 
-type Walk = usable(List<Move>) | pinned | too_long
+// What came of following one chain, or the best that came of several.
+type Walk = usable(Room) | too_long | pinned
 
 fn PairSlots.find_room(self, left: Left, right: Right) -> Room fails NoRoom {
   if @lefts.first_free_with(left, @rights, right, @slot_count) is some(slot) {
@@ -24,87 +23,84 @@ fn PairSlots.find_room(self, left: Left, right: Right) -> Room fails NoRoom {
   }
 
   // Every slot is taken on one side or the other, so there are no more slots to list than pairs.
-  left_free = @lefts.free_slots(left, @slot_count)
-  right_free = @rights.free_slots(right, @slot_count)
-  if left_free.is_empty() { fail :left_is_full }
-  if right_free.is_empty() { fail :right_is_full }
+  left_slots = @lefts.free_slots(left, @slot_count)
+  right_slots = @rights.free_slots(right, @slot_count)
+  if left_slots.is_empty() { fail :left_is_full }
+  if right_slots.is_empty() { fail :right_is_full }
 
   // The limit doubles, so that no chain is followed much further than the shortest one goes.
   var limit = 1
   loop {
-    var best: Room? = none, has_longer = false
-    for a in left_free {
-      for b in right_free {
-        for side in [Side.right, Side.left] {
-          route = @route(left, right, side, a, b)
-          match @walk(route, limit) {
-            :usable(moves) => {
-              if moves.size == 1 { return Room { slot: route.wanted, moves } }
-              limit = moves.size - 1
-              best = Room { slot: route.wanted, moves }
-            }
-            :too_long => has_longer = true
-            :pinned => {}
-          }
-        }
-      }
+    match take @best_walk(left, right, left_slots, right_slots, limit) {
+      :usable(room) => return room
+      :too_long => limit *= 2
+      :pinned => fail :chains_are_pinned
     }
-
-    if best is some(room) { return room }
-    if not has_longer { fail :chains_are_pinned }
-    limit *= 2
   }
 }
 
-fn PairSlots.route(
+// Tries each of the left key's free slots with each of the right key's, from both keys.
+fn PairSlots.best_walk(
   self,
   left: Left,
   right: Right,
-  side: Side,
-  left_free: Int,
-  right_free: Int,
-) -> Route {
-  (first, wanted, spare) = match side {
-    :left => (@id_by_left(left, right_free), right_free, left_free)
-    :right => (@id_by_right(right, left_free), left_free, right_free)
+  left_slots: [Int],
+  right_slots: [Int],
+  limit: Int,
+) -> Walk {
+  var best = Walk.pinned
+  for left_free in left_slots {
+    for right_free in right_slots {
+      from_right = Route {
+        slot: left_free,
+        first: @id_by_right(right, left_free),
+        left_free,
+        right_free,
+      }
+
+      from_left = Route {
+        slot: right_free,
+        first: @id_by_left(left, right_free),
+        left_free,
+        right_free,
+      }
+
+      @improve(edit best, from_right, limit)
+      @improve(edit best, from_left, limit)
+
+      // No slot is free for both keys, so nothing can beat one move.
+      if best is :usable(room) and room.moves.size == 1 { return best }
+    }
   }
 
-  Route { first: first else panic("no slot is free for both keys"), side, wanted, spare }
+  best
 }
 
-// Follows a chain for at most `limit` pairs.
+// Follows one more chain, and keeps the outcome if it's better. The earlier chain wins a tie.
+fn PairSlots.improve(self, edit best: Walk, route: Route, limit: Int) {
+  reach = if best is :usable(room) { room.moves.size - 1 } else { limit }
+  walk = @walk(route, reach)
+  if walk is :usable(_) or best is :pinned { best = walk }
+}
+
+// Follows a chain for at most `limit` pairs. Whichever key it started from, it leaves a pair in
+// left_free by its left key, and one in right_free by its right key.
 fn PairSlots.walk(self, route: Route, limit: Int) -> Walk {
-  var moves = List<Move>(), next: PairId? = route.first
+  Route { slot, first, left_free, right_free } = route
+  var moves = List<Move>(), next = first
   while next is some(id) {
-    if moves.size == limit { return :too_long }
+    if moves.size >= limit { return :too_long }
     pair = @pairs[id]
     if pair.is_pinned { return :pinned }
-    move = route.move(id, moves.size)
-    next = @id_beside(pair, route.exit(moves.size), move.to)
-    moves.push(move)
+
+    if pair.slot == left_free {
+      moves.push(Move { id, from: left_free, to: right_free })
+      next = @id_by_left(pair.left, right_free)
+    } else {
+      moves.push(Move { id, from: right_free, to: left_free })
+      next = @id_by_right(pair.right, left_free)
+    }
   }
 
-  :usable(moves)
-}
-
-// The pair that one of this pair's keys has in a slot.
-fn PairSlots.id_beside(self, pair: Pair<Left, Right>, side: Side, slot: Int) -> PairId? {
-  match side {
-    :left => @id_by_left(pair.left, slot)
-    :right => @id_by_right(pair.right, slot)
-  }
-}
-
-// How the pair at this position in the chain would move.
-fn Route.move(self, id: PairId, at: Int) -> Move {
-  if at % 2 == 0 {
-    Move { id, from: @wanted, to: @spare }
-  } else {
-    Move { id, from: @spare, to: @wanted }
-  }
-}
-
-// The side by which the chain leaves the pair at this position.
-fn Route.exit(self, at: Int) -> Side {
-  if (at % 2 == 0) == (@side == :left) { :right } else { :left }
+  :usable(Room { slot, moves })
 }

@@ -4,7 +4,7 @@ pub module
 
 import ./seats { Seats }
 
-part room
+part journeys, room, terms, proofs/chains, proofs/emptying
 
 // Names one pair, wherever it moves. A table never gives out an id twice, but nothing ties an id to
 // its table, so use it only with the one that it came from.
@@ -122,6 +122,8 @@ pub fn PairSlots.ids_in(self, slot: Int) -> List<PairId> {
     result.has(id) == (@get(id) is some(pair) and pair.slot == slot)
   }
 
+  claim result.all_distinct(id => id)
+
   var ids = List<PairId>()
   for id, pair in @pairs {
     if pair.slot == slot { ids.push(id) }
@@ -156,6 +158,13 @@ pub fn PairSlots.left_of(self, right: read Right, slot: Int) -> read Left? {
 // Adds a pair in the lowest slot that's free for both keys. If there's none, it makes one by
 // swapping two slots along the shortest chain of unpinned pairs that will do.
 pub fn PairSlots.add(edit self, take left: Left, take right: Right) -> Added fails NoRoom {
+  claim if fails { identical(self, old self) }
+  claim if succeeds {
+    (old self).get(result.id) is none
+      and @get(result.id) == Pair { left: old left, right: old right, slot: result.slot }
+      and @has_made(old self, result.moves, newcomer: result.id)
+  }
+
   Room { slot, moves } = @find_room(left, right)
   @apply(moves)
   Added { id: @insert(Pair { left, right, slot }), slot, moves }
@@ -211,26 +220,68 @@ pub fn PairSlots.unpin(edit self, id: PairId) fails NoSuchPair {
 // Moves all the pairs out of a slot, oldest first, by finding room for each as `add` would. It
 // returns one move for each pair that ends up in another slot. The slot stays open for later pairs.
 pub fn PairSlots.empty_slot(edit self, slot: Int) -> List<Move> fails NotEmptied {
+  claim @has_made(old self, if succeeds { result } else { [] }, newcomer: none)
+  claim if succeeds {
+    every id: PairId { @get(id)?.slot != slot }
+  }
+
   if not 0 <= slot < @slot_count { fail :no_such_slot }
   leaving = @ids_in(slot)
   if leaving.first_where(id => @pairs[id].is_pinned) is some(id) { fail :pinned(id) }
 
-  // A pair may move several times, so this has where each one started and where it is now.
-  var journeys = Map<PairId, Move>()
-  for id in leaving {
+  var journeys = Journeys.new()
+  for at, id in leaving {
+    invariant @has_traveled(old self, journeys)
+    invariant every i in at..leaving.size { @get(leaving[i]) == (old self).get(leaving[i]) }
+    invariant every other: PairId {
+      @get(other)?.slot != slot or any i in at..leaving.size { leaving[i] == other }
+    }
+
+    spec before = self
+    spec earlier = journeys
     moves = @move_out(id) catch reason {
-      @apply(journeys.values().map(move => Move { id: move.id, from: move.to, to: move.from }))
+      made = journeys.net_moves()
+      proof @net_moves_are_made(old self, journeys, made)
+      @undo(made, proof_only(old self))
       fail :stuck(id, reason)
     }
 
-    for move in moves { journeys.get_or_insert(move.id, move).to = move.to }
+    journeys.record(moves)
+    proof @travels_on(old self, before, earlier, moves, journeys)
   }
 
-  journeys.values().filter(move => move.from != move.to)
+  made = journeys.net_moves()
+  proof @net_moves_are_made(old self, journeys, made)
+  made
+}
+
+fn PairSlots.undo(edit self, moves: [Move], before: ProofOnly<PairSlots<Left, Right>>) {
+  proved require @has_made(before, moves, newcomer: none)
+  claim @has_made(before, [], newcomer: none)
+
+  back = moves.map(move => Move { id: move.id, from: move.to, to: move.from })
+  prove every i in 0..moves.size {
+    back[i].id == moves[i].id and back[i].to == moves[i].from and back[i].from == moves[i].to
+  }
+
+  prove every id: PairId { is_moved(back, id) == is_moved(moves, id) }
+  @apply(back)
 }
 
 // The pair's own slot isn't free for either of its keys, so no chain moves anything into it.
 fn PairSlots.move_out(edit self, id: PairId) -> List<Move> fails NoRoom {
+  proved require @get(id) is some(pair) and not pair.is_pinned
+  claim if fails { identical(self, old self) }
+  claim if succeeds {
+    @has_made(old self, result, newcomer: none) and is_moved(result, id)
+  }
+
+  claim if succeeds and (old self).get(id) is some(pair) {
+    every move in result {
+      move.to != pair.slot and (move.from != pair.slot or move.id == id)
+    }
+  }
+
   pair = @pairs[id]
   room = @find_room(pair.left, pair.right)
   moves = room.moves + [Move { id, from: pair.slot, to: room.slot }]
@@ -240,6 +291,9 @@ fn PairSlots.move_out(edit self, id: PairId) -> List<Move> fails NoRoom {
 
 fn PairSlots.insert(edit self, take pair: Pair<Left, Right>) -> PairId {
   proved require @is_open(pair.left, pair.right, pair.slot)
+  claim (old self).get(result) is none and @get(result) == old pair
+  claim every id: PairId { id == result or @get(id) == (old self).get(id) }
+  claim @slot_count == old @slot_count
 
   id = PairId { number: @next_number }
   @next_number += 1
@@ -249,34 +303,40 @@ fn PairSlots.insert(edit self, take pair: Pair<Left, Right>) -> PairId {
 
 // Every pair is taken out before any is put back, since each may need a seat that another leaves.
 fn PairSlots.apply(edit self, moves: [Move]) {
+  proved require @can_apply(moves)
+  claim @has_made(old self, moves, newcomer: none) and @next_number == old @next_number
+
   var lifted = List<Pair<Left, Right>>()
-  for move in moves {
+  for at, move in moves {
+    invariant @slot_count == old @slot_count and @next_number == old @next_number
+    invariant lifted.size == at and every i in 0..at { (old self).get(moves[i].id) == lifted[i] }
+    invariant every i in 0..at { @get(moves[i].id) is none }
+    invariant every id: PairId {
+      @get(id) == (old self).get(id) or any i in 0..at { moves[i].id == id }
+    }
+
     lifted.push(@remove(move.id) else panic("no pair is moved twice at once"))
   }
 
-  for at, pair in take lifted { @seat(moves[at].id, Pair { ..pair, slot: moves[at].to }) }
+  spec all = lifted
+  for at, pair in take lifted {
+    invariant @slot_count == old @slot_count and @next_number == old @next_number
+    invariant every i in 0..at { @get(moves[i].id) == Pair { ..all[i], slot: moves[i].to } }
+    invariant every i in at..moves.size { @get(moves[i].id) is none }
+    invariant every id: PairId { @get(id) == (old self).get(id) or is_moved(moves, id) }
+
+    @seat(moves[at].id, Pair { ..pair, slot: moves[at].to })
+  }
 }
 
 fn PairSlots.seat(edit self, id: PairId, take pair: Pair<Left, Right>) {
+  proved require @is_open(pair.left, pair.right, pair.slot)
+  proved require @get(id) is none and id.number < @next_number
+  claim @get(id) == old pair
+  claim every other: PairId { other == id or @get(other) == (old self).get(other) }
+  claim @slot_count == old @slot_count and @next_number == old @next_number
+
   @lefts.put(pair.left, pair.slot, id)
   @rights.put(pair.right, pair.slot, id)
   @pairs[id] = pair
-}
-
-// Whether a slot exists, and neither key has a pair in it.
-pub spec fn PairSlots.is_open(self, left: Left, right: Right, slot: Int) -> Bool {
-  0 <= slot < @slot_count and @id_by_left(left, slot) is none and @id_by_right(right, slot) is none
-}
-
-// Whether one pair's pin has been set to `is_pinned`, and nothing else has changed.
-pub spec fn PairSlots.is_repinned(
-  self,
-  before: PairSlots<Left, Right>,
-  id: PairId,
-  is_pinned: Bool,
-) -> Bool {
-  @slot_count == before.slot_count
-    and before.get(id) is some(pair)
-    and @get(id) == Pair { ..pair, is_pinned }
-    and every other: PairId { other == id or @get(other) == before.get(other) }
 }

@@ -18,6 +18,8 @@ type Route { slot: Int, first: PairId?, left_free: Int, right_free: Int }
 type Walk = usable(Room) | too_long | pinned
 
 fn PairSlots.find_room(self, left: Left, right: Right) -> Room fails NoRoom {
+  claim if succeeds { @makes_room(left, right, result) }
+
   if @lefts.first_free_with(left, @rights, right, @slot_count) is some(slot) {
     return Room { slot, moves: [] }
   }
@@ -48,9 +50,17 @@ fn PairSlots.best_walk(
   right_slots: [Int],
   limit: Int,
 ) -> Walk {
+  proved require every slot in left_slots { @is_left_only(left, right, slot) }
+  proved require every slot in right_slots { @is_right_only(left, right, slot) }
+  claim @is_sound(left, right, result)
+
   var best = Walk.pinned
   for left_free in left_slots {
+    invariant @is_sound(left, right, best)
+
     for right_free in right_slots {
+      invariant @is_sound(left, right, best)
+
       from_right = Route {
         slot: left_free,
         first: @id_by_right(right, left_free),
@@ -65,6 +75,8 @@ fn PairSlots.best_walk(
         right_free,
       }
 
+      proof @chain_makes_room(left, right, from_right)
+      proof @chain_makes_room(left, right, from_left)
       @improve(edit best, from_right, limit)
       @improve(edit best, from_left, limit)
 
@@ -78,6 +90,9 @@ fn PairSlots.best_walk(
 
 // Follows one more chain, and keeps the outcome if it's better. The earlier chain wins a tie.
 fn PairSlots.improve(self, edit best: Walk, route: Route, limit: Int) {
+  proved require @is_route(route)
+  claim if best is :usable(room) { best == old best or @is_whole(route, room) }
+
   reach = if best is :usable(room) { room.moves.size - 1 } else { limit }
   walk = @walk(route, reach)
   if walk is :usable(_) or best is :pinned { best = walk }
@@ -86,9 +101,14 @@ fn PairSlots.improve(self, edit best: Walk, route: Route, limit: Int) {
 // Follows a chain for at most `limit` pairs. Whichever key it started from, it leaves a pair in
 // left_free by its left key, and one in right_free by its right key.
 fn PairSlots.walk(self, route: Route, limit: Int) -> Walk {
+  proved require @is_route(route)
+  claim if result is :usable(room) { @is_whole(route, room) }
+
   Route { slot, first, left_free, right_free } = route
   var moves = List<Move>(), next = first
   while next is some(id) {
+    invariant @is_path(route, moves, next)
+
     if moves.size >= limit { return :too_long }
     pair = @pairs[id]
     if pair.is_pinned { return :pinned }

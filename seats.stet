@@ -24,6 +24,14 @@ pub fn Seats.first_free_with<K: Key + Copy + Owned, V: Plain, O: Key + Copy + Ow
   other_key: read O,
   end: Size,
 ) -> Int? {
+  claim if result is some(slot) {
+    0 <= slot < end and @get(key, slot) is none and other.get(other_key, slot) is none
+  }
+
+  claim every slot in 0..(result else end) {
+    @get(key, slot) is not none or other.get(other_key, slot) is not none
+  }
+
   row = @rows.get(key)
   other_row = other.rows.get(other_key)
   for slot in 0..end {
@@ -35,6 +43,9 @@ pub fn Seats.first_free_with<K: Key + Copy + Owned, V: Plain, O: Key + Copy + Ow
 
 // The slots below `end` that are free for a key, in order.
 pub fn Seats.free_slots(self, key: read K, end: Size) -> List<Int> {
+  claim every slot in result { 0 <= slot < end and @get(key, slot) is none }
+  claim every slot in 0..end { @get(key, slot) is not none or result.has(slot) }
+
   row = @rows.get(key)
   var free = List<Int>()
   for slot in 0..end {

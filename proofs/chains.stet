@@ -1,0 +1,108 @@
+// Why swapping a chain frees a slot, and puts no key in one slot twice.
+
+part of pairslots
+
+spec fn PairSlots.is_left_only(self, left: Left, right: Right, slot: Int) -> Bool {
+  0 <= slot < @slot_count
+    and @id_by_left(left, slot) is none
+    and @id_by_right(right, slot) is not none
+}
+
+spec fn PairSlots.is_right_only(self, left: Left, right: Right, slot: Int) -> Bool {
+  0 <= slot < @slot_count
+    and @id_by_left(left, slot) is not none
+    and @id_by_right(right, slot) is none
+}
+
+// Whether the moves take away whatever these keys have in a slot.
+spec fn PairSlots.vacates(self, moves: [Move], left: Left, right: Right, slot: Int) -> Bool {
+  (if @id_by_left(left, slot) is some(id) { is_moved(moves, id) })
+    and if @id_by_right(right, slot) is some(id) { is_moved(moves, id) }
+}
+
+// Whether a move brings either of these keys into a slot.
+spec fn PairSlots.fills(self, move: Move, left: Left, right: Right, slot: Int) -> Bool {
+  move.to == slot and @get(move.id) is some(pair) and (pair.left == left or pair.right == right)
+}
+
+// Whether each pair would land in seats that are left free, and that no other pair lands in.
+spec fn PairSlots.can_apply(self, moves: [Move]) -> Bool {
+  @may_move(moves) and every j, move in moves {
+    @get(move.id) is some(pair)
+      and @vacates(moves, pair.left, pair.right, move.to)
+      and every i in 0..j { not @fills(moves[i], pair.left, pair.right, move.to) }
+  }
+}
+
+spec fn PairSlots.makes_room(self, left: Left, right: Right, room: Room) -> Bool {
+  0 <= room.slot < @slot_count
+    and @can_apply(room.moves)
+    and @vacates(room.moves, left, right, room.slot)
+    and (every move in room.moves { not @fills(move, left, right, room.slot) })
+    and every move in room.moves {
+      @is_free_for_either(left, right, move.from) and @is_free_for_either(left, right, move.to)
+    }
+}
+
+spec fn PairSlots.is_free_for_either(self, left: Left, right: Right, slot: Int) -> Bool {
+  @id_by_left(left, slot) is none or @id_by_right(right, slot) is none
+}
+
+spec fn PairSlots.is_sound(self, left: Left, right: Right, walk: Walk) -> Bool {
+  if walk is :usable(room) { @makes_room(left, right, room) }
+}
+
+// The pair before this one in a chain, which is the opposite of `after`.
+spec fn PairSlots.before(self, id: PairId, left_free: Int, right_free: Int) -> PairId? {
+  pair = try @get(id)
+  if pair.slot == left_free {
+    @id_by_right(pair.right, right_free)
+  } else {
+    @id_by_left(pair.left, left_free)
+  }
+}
+
+spec fn PairSlots.is_on(self, route: Route, id: PairId) -> Bool {
+  @get(id) is some(pair) and (pair.slot == route.left_free or pair.slot == route.right_free)
+}
+
+// A route starts at one end of a chain, so it can't go round in a circle.
+spec fn PairSlots.is_route(self, route: Route) -> Bool {
+  0 <= route.left_free < @slot_count
+    and 0 <= route.right_free < @slot_count
+    and route.left_free != route.right_free
+    and route.first is some(first)
+    and @is_on(route, first)
+    and @before(first, route.left_free, route.right_free) is none
+}
+
+// Whether these are the first moves along a route, and `next` is the pair that follows them.
+spec fn PairSlots.is_path(self, route: Route, moves: [Move], next: PairId?) -> Bool {
+  Route { first, left_free, right_free, .. } = route
+  @may_move(moves)
+    and (every move in moves {
+      @is_on(route, move.id) and move.from + move.to == left_free + right_free
+    })
+    and (every i in 1..moves.size {
+      @after(moves[i - 1].id, left_free, right_free) == moves[i].id
+    })
+    and if moves.size == 0 {
+      next == first
+    } else {
+      first == moves[0].id and next == @after(moves[moves.size - 1].id, left_free, right_free)
+    }
+}
+
+spec fn PairSlots.is_whole(self, route: Route, room: Room) -> Bool {
+  room.slot == route.slot and @is_path(route, room.moves, none)
+}
+
+proof fn PairSlots.chain_makes_room(self, left: Left, right: Right, route: Route) {
+  require @is_left_only(left, right, route.left_free), @is_right_only(left, right, route.right_free)
+  require (route.slot == route.left_free and route.first == @id_by_right(right, route.slot))
+    or (route.slot == route.right_free and route.first == @id_by_left(left, route.slot))
+  claim @is_route(route)
+  claim every room: Room {
+    if @is_whole(route, room) { @makes_room(left, right, room) }
+  }
+}

@@ -1,0 +1,70 @@
+// The terms that the package's public claims are written in. None of this is compiled.
+
+part of pairslots
+
+// Whether a slot exists, and neither key has a pair in it.
+pub spec fn PairSlots.is_open(self, left: Left, right: Right, slot: Int) -> Bool {
+  0 <= slot < @slot_count and @id_by_left(left, slot) is none and @id_by_right(right, slot) is none
+}
+
+// Whether one pair's pin has been set to `is_pinned`, and nothing else has changed.
+pub spec fn PairSlots.is_repinned(
+  self,
+  before: PairSlots<Left, Right>,
+  id: PairId,
+  is_pinned: Bool,
+) -> Bool {
+  @slot_count == before.slot_count
+    and before.get(id) is some(pair)
+    and @get(id) == Pair { ..pair, is_pinned }
+    and every other: PairId { other == id or @get(other) == before.get(other) }
+}
+
+// Whether these moves, and the arrival of `newcomer` if there's one, are all that has changed.
+pub spec fn PairSlots.has_made(
+  self,
+  before: PairSlots<Left, Right>,
+  moves: [Move],
+  newcomer: PairId?,
+) -> Bool {
+  @slot_count == before.slot_count
+    and before.may_move(moves)
+    and (every move in moves {
+      before.get(move.id) is some(pair) and @get(move.id) == Pair { ..pair, slot: move.to }
+    })
+    and every id: PairId {
+      newcomer == id or is_moved(moves, id) or @get(id) == before.get(id)
+    }
+}
+
+// Whether each move takes a different unpinned pair from where it is to another slot.
+pub spec fn PairSlots.may_move(self, moves: [Move]) -> Bool {
+  (every move in moves {
+    @get(move.id) is some(pair)
+      and not pair.is_pinned
+      and move.from == pair.slot
+      and move.to != pair.slot
+      and 0 <= move.to < @slot_count
+  }) and moves_each_once(moves)
+}
+
+pub spec fn moves_each_once(moves: [Move]) -> Bool {
+  every j in 0..moves.size {
+    every i in 0..j { moves[i].id != moves[j].id }
+  }
+}
+
+pub spec fn is_moved(moves: [Move], id: PairId) -> Bool {
+  any move in moves { move.id == id }
+}
+
+// The pair that would have to move if this one changed between the two slots. It's none at the end
+// of a chain.
+pub spec fn PairSlots.after(self, id: PairId, left_free: Int, right_free: Int) -> PairId? {
+  pair = try @get(id)
+  if pair.slot == left_free {
+    @id_by_left(pair.left, right_free)
+  } else {
+    @id_by_right(pair.right, left_free)
+  }
+}

@@ -4,7 +4,7 @@ pub module
 
 import ./seats { Seats }
 
-part journeys, room, terms, proofs/chains, proofs/emptying
+part journeys, room, terms, proofs/chains, proofs/shortest, proofs/emptying
 
 // Names one pair, wherever it moves. A table never gives out an id twice, but nothing ties an id to
 // its table, so use it only with the one that it came from.
@@ -163,6 +163,19 @@ pub fn PairSlots.add(edit self, take left: Left, take right: Right) -> Added fai
     (old self).get(result.id) is none
       and @get(result.id) == Pair { left: old left, right: old right, slot: result.slot }
       and @has_made(old self, result.moves, newcomer: result.id)
+  }
+
+  // It refuses only if no chain is usable, and otherwise no usable chain is shorter than its own.
+  claim if succeeds { (old self).has_chain(old left, old right, result.moves.size) }
+  claim every length: Int {
+    if (old self).has_chain(old left, old right, length) {
+      succeeds and result.moves.size <= length
+    }
+  }
+
+  // With nothing pinned, only a full key is refused.
+  claim if (old self).has_no_pins() {
+    succeeds == ((old self).left_has_room(old left) and (old self).right_has_room(old right))
   }
 
   Room { slot, moves } = @find_room(left, right)

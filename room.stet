@@ -19,6 +19,14 @@ type Walk = usable(Room) | too_long | pinned
 
 fn PairSlots.find_room(self, left: Left, right: Right) -> Room fails NoRoom {
   claim if succeeds { @makes_room(left, right, result) }
+  claim if succeeds { @has_chain(left, right, result.moves.size) }
+  claim every length: Int {
+    if @has_chain(left, right, length) { succeeds and result.moves.size <= length }
+  }
+
+  claim fails NoRoom.left_is_full == not @left_has_room(left)
+  claim fails NoRoom.right_is_full == (@left_has_room(left) and not @right_has_room(right))
+  claim if fails NoRoom.chains_are_pinned { not @has_no_pins() }
 
   if @lefts.first_free_with(left, @rights, right, @slot_count) is some(slot) {
     return Room { slot, moves: [] }
@@ -33,6 +41,9 @@ fn PairSlots.find_room(self, left: Left, right: Right) -> Room fails NoRoom {
   // The limit doubles, so that no chain is followed much further than the shortest one goes.
   var limit = 1
   loop {
+    invariant limit >= 1
+    decreases max(@pairs.size - limit, 0)
+
     match take @best_walk(left, right, left_slots, right_slots, limit) {
       :usable(room) => return room
       :too_long => limit *= 2
@@ -52,14 +63,34 @@ fn PairSlots.best_walk(
 ) -> Walk {
   proved require every slot in left_slots { @is_left_only(left, right, slot) }
   proved require every slot in right_slots { @is_right_only(left, right, slot) }
-  claim @is_sound(left, right, result)
+  proved require limit >= 1 and left_slots.size > 0 and right_slots.size > 0
+  claim @is_sound(left, right, result) and @is_plausible(result, limit)
+  claim if result is :pinned { not @has_no_pins() }
+  claim if result is :usable(room) { @has_chain(left, right, room.moves.size) }
+  claim every left_free in left_slots {
+    every right_free in right_slots {
+      @is_beaten(left, right, left_free, right_free, result, limit)
+    }
+  }
 
   var best = Walk.pinned
-  for left_free in left_slots {
-    invariant @is_sound(left, right, best)
+  for i, left_free in left_slots {
+    invariant @is_sound(left, right, best) and @is_plausible(best, limit)
+    invariant if best is :pinned and i > 0 { not @has_no_pins() }
+    invariant if best is :usable(room) { @has_chain(left, right, room.moves.size) }
+    invariant every a in left_slots[..i] {
+      every b in right_slots { @is_beaten(left, right, a, b, best, limit) }
+    }
 
-    for right_free in right_slots {
-      invariant @is_sound(left, right, best)
+    for j, right_free in right_slots {
+      invariant @is_sound(left, right, best) and @is_plausible(best, limit)
+      invariant if best is :pinned and i + j > 0 { not @has_no_pins() }
+      invariant if best is :usable(room) { @has_chain(left, right, room.moves.size) }
+      invariant every a in left_slots[..i] {
+        every b in right_slots { @is_beaten(left, right, a, b, best, limit) }
+      }
+
+      invariant every b in right_slots[..j] { @is_beaten(left, right, left_free, b, best, limit) }
 
       from_right = Route {
         slot: left_free,
@@ -91,7 +122,18 @@ fn PairSlots.best_walk(
 // Follows one more chain, and keeps the outcome if it's better. The earlier chain wins a tie.
 fn PairSlots.improve(self, edit best: Walk, route: Route, limit: Int) {
   proved require @is_route(route)
-  claim if best is :usable(room) { best == old best or @is_whole(route, room) }
+  proved require limit >= 1 and @is_plausible(best, limit)
+  claim @is_plausible(best, limit)
+  claim if best is :pinned { not @has_no_pins() }
+  claim if best is :usable(room) and best != old best {
+    @is_whole(route, room) and @is_usable_route(route, room.moves.size)
+  }
+
+  claim every length: Int {
+    if best.rules_out(length, limit) {
+      (old best).rules_out(length, limit) and not @is_usable_route(route, length)
+    }
+  }
 
   reach = if best is :usable(room) { room.moves.size - 1 } else { limit }
   walk = @walk(route, reach)
@@ -102,13 +144,27 @@ fn PairSlots.improve(self, edit best: Walk, route: Route, limit: Int) {
 // left_free by its left key, and one in right_free by its right key.
 fn PairSlots.walk(self, route: Route, limit: Int) -> Walk {
   proved require @is_route(route)
-  claim if result is :usable(room) { @is_whole(route, room) }
+  proved require limit >= 0
+  claim @is_plausible(result, limit)
+  claim if result is :pinned { not @has_no_pins() }
+  claim if result is :usable(room) {
+    @is_whole(route, room) and @is_usable_route(route, room.moves.size)
+  }
+
+  claim every length: Int {
+    if result.rules_out(length, limit) { not @is_usable_route(route, length) }
+  }
 
   Route { slot, first, left_free, right_free } = route
   var moves = List<Move>(), next = first
   while next is some(id) {
-    invariant @is_path(route, moves, next)
+    invariant @is_path(route, moves, next) and moves.size <= limit
+    invariant every length: Int {
+      @is_usable_route(route, length)
+        == @is_usable(next, left_free, right_free, length - moves.size)
+    }
 
+    proof @path_leaves_a_pair(route, moves, id)
     if moves.size >= limit { return :too_long }
     pair = @pairs[id]
     if pair.is_pinned { return :pinned }

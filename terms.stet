@@ -68,3 +68,56 @@ pub spec fn PairSlots.after(self, id: PairId, left_free: Int, right_free: Int) -
     @id_by_right(pair.right, left_free)
   }
 }
+
+// Whether a chain has at most `length` pairs from `next` on, and none of them is pinned.
+pub spec fn PairSlots.is_usable(
+  self,
+  next: PairId?,
+  left_free: Int,
+  right_free: Int,
+  length: Int,
+) -> Bool {
+  decreases max(length, 0)
+
+  id = next else return length >= 0
+  length > 0
+    and @get(id)?.is_pinned == false
+    and @is_usable(@after(id, left_free, right_free), left_free, right_free, length - 1)
+}
+
+// Whether the chain from either key is usable, for these two slots. If a slot is free for both
+// keys, its chain has no pairs.
+pub spec fn PairSlots.can_swap(
+  self,
+  left: Left,
+  right: Right,
+  left_free: Int,
+  right_free: Int,
+  length: Int,
+) -> Bool {
+  @is_usable(@id_by_right(right, left_free), left_free, right_free, length)
+    or @is_usable(@id_by_left(left, right_free), left_free, right_free, length)
+}
+
+// Whether some usable chain of at most `length` pairs would make room for these keys.
+pub spec fn PairSlots.has_chain(self, left: Left, right: Right, length: Int) -> Bool {
+  any left_free in 0..@slot_count {
+    any right_free in 0..@slot_count {
+      @id_by_left(left, left_free) is none
+        and @id_by_right(right, right_free) is none
+        and @can_swap(left, right, left_free, right_free, length)
+    }
+  }
+}
+
+pub spec fn PairSlots.has_no_pins(self) -> Bool {
+  every id: PairId { @get(id)?.is_pinned != true }
+}
+
+pub spec fn PairSlots.left_has_room(self, left: Left) -> Bool {
+  any slot in 0..@slot_count { @id_by_left(left, slot) is none }
+}
+
+pub spec fn PairSlots.right_has_room(self, right: Right) -> Bool {
+  any slot in 0..@slot_count { @id_by_right(right, slot) is none }
+}

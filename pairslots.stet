@@ -2,6 +2,8 @@
 
 pub module
 
+must only panic explicitly
+
 import ./seats { Seats }
 
 part journeys, room, terms, proofs/chains, proofs/shortest, proofs/emptying
@@ -144,6 +146,13 @@ pub fn PairSlots.id_by_right(self, right: read Right, slot: Int) -> PairId? {
 // The partner that a left key has in a slot.
 pub fn PairSlots.right_of(self, left: read Left, slot: Int) -> read Right? {
   from self
+  claim every id: PairId {
+    if @get(id) is some(pair) and pair.left == left and pair.slot == slot { result == pair.right }
+  }
+
+  claim if result is some(right) {
+    @id_by_right(right, slot) is some(id) and @get(id)?.left == left
+  }
 
   @pairs[try @id_by_left(left, slot)].right
 }
@@ -151,6 +160,13 @@ pub fn PairSlots.right_of(self, left: read Left, slot: Int) -> read Right? {
 // The partner that a right key has in a slot.
 pub fn PairSlots.left_of(self, right: read Right, slot: Int) -> read Left? {
   from self
+  claim every id: PairId {
+    if @get(id) is some(pair) and pair.right == right and pair.slot == slot { result == pair.left }
+  }
+
+  claim if result is some(left) {
+    @id_by_left(left, slot) is some(id) and @get(id)?.right == right
+  }
 
   @pairs[try @id_by_right(right, slot)].left
 }
@@ -158,6 +174,8 @@ pub fn PairSlots.left_of(self, right: read Right, slot: Int) -> read Left? {
 // Adds a pair in the lowest slot that's free for both keys. If there's none, it makes one by
 // swapping two slots along the shortest chain of unpinned pairs that will do.
 pub fn PairSlots.add(edit self, take left: Left, take right: Right) -> Added fails NoRoom {
+  claim terminates
+  claim never panics except [ids_have_run_out]
   claim if fails { identical(self, old self) }
   claim if succeeds {
     (old self).get(result.id) is none
@@ -233,6 +251,8 @@ pub fn PairSlots.unpin(edit self, id: PairId) fails NoSuchPair {
 // Moves all the pairs out of a slot, oldest first, by finding room for each as `add` would. It
 // returns one move for each pair that ends up in another slot. The slot stays open for later pairs.
 pub fn PairSlots.empty_slot(edit self, slot: Int) -> List<Move> fails NotEmptied {
+  claim terminates
+  claim never panics
   claim @has_made(old self, if succeeds { result } else { [] }, newcomer: none)
   claim if succeeds {
     every id: PairId { @get(id)?.slot != slot }
@@ -309,10 +329,12 @@ fn PairSlots.insert(edit self, take pair: Pair<Left, Right>) -> PairId {
   claim @slot_count == old @slot_count
 
   id = PairId { number: @next_number }
-  @next_number += 1
+  @next_number = @next_number.checked_add(1) else ids_have_run_out()
   @seat(id, pair)
   id
 }
+
+fn ids_have_run_out() -> never { panic("2^63 pairs have been added to one table") }
 
 // Every pair is taken out before any is put back, since each may need a seat that another leaves.
 fn PairSlots.apply(edit self, moves: [Move]) {

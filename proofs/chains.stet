@@ -97,12 +97,70 @@ spec fn PairSlots.is_whole(self, route: Route, room: Room) -> Bool {
   room.slot == route.slot and @is_path(route, room.moves, none)
 }
 
+// Whether a route starts with the pair that keeps one of these keys out of its slot.
+spec fn PairSlots.is_route_for(self, left: Left, right: Right, route: Route) -> Bool {
+  @is_left_only(left, right, route.left_free)
+    and @is_right_only(left, right, route.right_free)
+    and if route.slot == route.left_free {
+      route.first == @id_by_right(right, route.slot)
+    } else {
+      route.slot == route.right_free and route.first == @id_by_left(left, route.slot)
+    }
+}
+
 proof fn PairSlots.chain_makes_room(self, left: Left, right: Right, route: Route) {
-  require @is_left_only(left, right, route.left_free), @is_right_only(left, right, route.right_free)
-  require (route.slot == route.left_free and route.first == @id_by_right(right, route.slot))
-    or (route.slot == route.right_free and route.first == @id_by_left(left, route.slot))
+  require @is_route_for(left, right, route)
   claim @is_route(route)
   claim every room: Room {
     if @is_whole(route, room) { @makes_room(left, right, room) }
+  } by {
+    @chain_can_be_swapped(route, room.moves)
+    @chain_frees_its_slot(left, right, route, room.moves)
   }
+}
+
+proof fn PairSlots.chain_links_back(self, route: Route, moves: [Move]) {
+  require @is_route(route), @is_path(route, moves, none)
+  claim every i in 1..moves.size {
+    @before(moves[i].id, route.left_free, route.right_free) == moves[i - 1].id
+  }
+}
+
+// Each pair's new seats are those of its two neighbors in the chain, which move too.
+proof fn PairSlots.chain_can_be_swapped(self, route: Route, moves: [Move]) {
+  require @is_route(route), @is_path(route, moves, none)
+  claim @can_apply(moves)
+
+  @chain_links_back(route, moves)
+  prove every i in 0..moves.size {
+    if @before(moves[i].id, route.left_free, route.right_free) is some(id) {
+      i > 0 and id == moves[i - 1].id
+    }
+  }
+
+  prove every i in 0..moves.size {
+    if @after(moves[i].id, route.left_free, route.right_free) is some(id) {
+      i + 1 < moves.size and id == moves[i + 1].id
+    }
+  }
+
+  prove every move in moves {
+    @get(move.id) is some(pair) and @vacates(moves, pair.left, pair.right, move.to)
+  }
+}
+
+// A pair that would fill the slot again isn't the first, so the chain came to it through one of the
+// two keys. That key would then have both slots taken.
+proof fn PairSlots.chain_frees_its_slot(
+  self,
+  left: Left,
+  right: Right,
+  route: Route,
+  moves: [Move],
+) {
+  require @is_route_for(left, right, route), @is_route(route), @is_path(route, moves, none)
+  claim @vacates(moves, left, right, route.slot)
+  claim every i in 0..moves.size { not @fills(moves[i], left, right, route.slot) }
+
+  @chain_links_back(route, moves)
 }

@@ -48,5 +48,8 @@ proof fn PairSlots.path_leaves_a_pair(self, route: Route, moves: [Move], next: P
 
   longer = moves + [Move { id: next, from: 0, to: 0 }]
   prove moves_each_once(longer)
+  prove longer.all_distinct(move => move.id)
+  prove every move in longer { @pairs.has(move.id) }
+  prove every move in longer { @pairs.keys().has(move.id) }
   pigeonhole(longer, move => move.id, @pairs.keys())
 }

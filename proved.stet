@@ -1,0 +1,51 @@
+// Laws that say what must never happen to the package's users, with no mention of chains or moves.
+// This file is only here for its proofs, and users can't import it.
+import ./pairslots { PairId, PairSlots }
+
+pub proof fn nobody_is_in_two_places(table: PairSlots<Text, Int>, a: PairId, b: PairId) {
+  claim if a != b and table.get(a) is some(one) and table.get(b) is some(other) {
+    one.slot != other.slot or (one.left != other.left and one.right != other.right)
+  }
+}
+
+pub proof fn both_sides_agree(table: PairSlots<Text, Int>, left: Text, right: Int, slot: Int) {
+  claim (table.right_of(left, slot) == right) == (table.left_of(right, slot) == left)
+}
+
+pub type Call =
+  | add(Text, Int)
+  | add_at(Text, Int, Int)
+  | remove(PairId)
+  | pin(PairId)
+  | unpin(PairId)
+  | empty_slot(Int)
+
+// Whatever is done to the other pairs, and whatever is refused, this one keeps its keys. If it's
+// pinned, it keeps its slot too.
+pub fn a_pair_is_kept(edit table: PairSlots<Text, Int>, kept: PairId, calls: [Call]) {
+  claim is_kept(old table, table, kept)
+
+  for call in calls {
+    invariant is_kept(old table, table, kept)
+
+    match call {
+      :add(left, right) => _ = table.add(left, right) catch _ { continue }
+      :add_at(left, right, slot) => _ = table.add_at(left, right, slot) catch _ { continue }
+      :remove(id) => if id != kept { _ = table.remove(id) }
+      :pin(id) => table.pin(id) catch _ {}
+      :unpin(id) => if id != kept {
+        table.unpin(id) catch _ {}
+      }
+      :empty_slot(slot) => _ = table.empty_slot(slot) catch _ { continue }
+    }
+  }
+}
+
+spec fn is_kept(before: PairSlots<Text, Int>, after: PairSlots<Text, Int>, id: PairId) -> Bool {
+  if before.get(id) is some(was) {
+    after.get(id) is some(now)
+      and now.left == was.left
+      and now.right == was.right
+      and if was.is_pinned { now.is_pinned and now.slot == was.slot }
+  }
+}

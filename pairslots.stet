@@ -6,7 +6,7 @@ must only panic explicitly
 
 import ./seats { Seats }
 
-part journeys, room, terms, proofs/chains, proofs/shortest, proofs/emptying
+part journeys, room, terms, proofs/chains, proofs/shortest, proofs/emptying, proofs/free_slots
 
 // Names one pair, wherever it moves. A table never gives out an id twice, but nothing ties an id to
 // its table, so use it only with the one that it came from.
@@ -258,6 +258,13 @@ pub fn PairSlots.empty_slot(edit self, slot: Int) -> List<Move> fails NotEmptied
     every id: PairId { @get(id)?.slot != slot }
   }
 
+  // With nothing pinned, only a slot that some key can't do without is refused.
+  claim if (old self).has_no_pins() and 0 <= slot < @slot_count {
+    succeeds == every id: PairId {
+      if (old self).get(id)?.slot == slot { (old self).has_room(id) }
+    }
+  }
+
   if not 0 <= slot < @slot_count { fail :no_such_slot }
   leaving = @ids_in(slot)
   if leaving.first_where(id => @pairs[id].is_pinned) is some(id) { fail :pinned(id) }
@@ -265,6 +272,12 @@ pub fn PairSlots.empty_slot(edit self, slot: Int) -> List<Move> fails NotEmptied
   var journeys = Journeys.new()
   for at, id in leaving {
     invariant @has_traveled(old self, journeys)
+    invariant every i in at..leaving.size {
+      @has_room(leaving[i]) == (old self).has_room(leaving[i])
+    }
+
+    invariant every i in 0..at { (old self).has_room(leaving[i]) }
+    invariant if (old self).has_no_pins() { @has_no_pins() }
     invariant every i in at..leaving.size { @get(leaving[i]) == (old self).get(leaving[i]) }
     invariant every other: PairId {
       @get(other)?.slot != slot or any i in at..leaving.size { leaving[i] == other }
@@ -315,10 +328,25 @@ fn PairSlots.move_out(edit self, id: PairId) -> List<Move> fails NoRoom {
     }
   }
 
+  claim if succeeds { (old self).has_room(id) } else { not (@has_room(id) and @has_no_pins()) }
+  claim every other: PairId {
+    if other != id and (old self).get(other)?.slot == (old self).get(id)?.slot {
+      @has_room(other) == (old self).has_room(other)
+    }
+  }
+
   pair = @pairs[id]
   room = @find_room(pair.left, pair.right)
   moves = room.moves + [Move { id, from: pair.slot, to: room.slot }]
   @apply(moves)
+  prove every other: PairId {
+    if other != id and (old self).get(other)?.slot == (old self).get(id)?.slot {
+      @has_room(other) == (old self).has_room(other)
+    }
+  } by {
+    @room_is_kept(old self, id, moves, other)
+  }
+
   moves
 }
 

@@ -121,3 +121,8 @@ pub spec fn PairSlots.left_has_room(self, left: Left) -> Bool {
 pub spec fn PairSlots.right_has_room(self, right: Right) -> Bool {
   any slot in 0..@slot_count { @id_by_right(right, slot) is none }
 }
+
+// Whether both keys of a pair have a free slot.
+pub spec fn PairSlots.has_room(self, id: PairId) -> Bool {
+  @get(id) is some(pair) and @left_has_room(pair.left) and @right_has_room(pair.right)
+}

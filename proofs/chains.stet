@@ -37,11 +37,19 @@ spec fn PairSlots.can_apply(self, moves: [Move]) -> Bool {
 spec fn PairSlots.makes_room(self, left: Left, right: Right, room: Room) -> Bool {
   0 <= room.slot < @slot_count
     and @can_apply(room.moves)
+    and is_a_swap(room.moves)
     and @vacates(room.moves, left, right, room.slot)
     and (every move in room.moves { not @fills(move, left, right, room.slot) })
     and every move in room.moves {
       @is_free_for_either(left, right, move.from) and @is_free_for_either(left, right, move.to)
     }
+}
+
+// Whether the moves only trade slots, so that each key has as many free ones as before.
+spec fn is_a_swap(moves: [Move]) -> Bool {
+  every one in moves {
+    every other in moves { (one.to == other.from) == (one.from == other.to) }
+  }
 }
 
 spec fn PairSlots.is_free_for_either(self, left: Left, right: Right, slot: Int) -> Bool {

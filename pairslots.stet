@@ -136,15 +136,13 @@ pub fn PairSlots.ids_in(self, slot: Int) -> List<PairId> {
 }
 
 // The pair that a left key has in a slot.
-pub fn PairSlots.id_by_left(self, left: read Left, slot: Int) -> PairId? { @lefts.get(left, slot) }
+pub fn PairSlots.id_by_left(self, left: Left, slot: Int) -> PairId? { @lefts.get(left, slot) }
 
 // The pair that a right key has in a slot.
-pub fn PairSlots.id_by_right(self, right: read Right, slot: Int) -> PairId? {
-  @rights.get(right, slot)
-}
+pub fn PairSlots.id_by_right(self, right: Right, slot: Int) -> PairId? { @rights.get(right, slot) }
 
 // The partner that a left key has in a slot.
-pub fn PairSlots.right_of(self, left: read Left, slot: Int) -> read Right? {
+pub fn PairSlots.right_of(self, left: Left, slot: Int) -> read Right? {
   from self
   claim every id: PairId {
     if @get(id) is some(pair) and pair.left == left and pair.slot == slot { result == pair.right }
@@ -158,7 +156,7 @@ pub fn PairSlots.right_of(self, left: read Left, slot: Int) -> read Right? {
 }
 
 // The partner that a right key has in a slot.
-pub fn PairSlots.left_of(self, right: read Right, slot: Int) -> read Left? {
+pub fn PairSlots.left_of(self, right: Right, slot: Int) -> read Left? {
   from self
   claim every id: PairId {
     if @get(id) is some(pair) and pair.right == right and pair.slot == slot { result == pair.left }

@@ -10,7 +10,7 @@ pub fn Seats.new() -> Seats<K, V> {
   Seats { rows: Map() }
 }
 
-pub fn Seats.get(self, key: read K, slot: Int) -> V? {
+pub fn Seats.get(self, key: K, slot: Int) -> V? {
   row = try @rows.get(key)
   value = try row.get(slot)
   value
@@ -19,9 +19,9 @@ pub fn Seats.get(self, key: read K, slot: Int) -> V? {
 // The lowest slot below `end` that's free both for `key` here and for `other_key` in `other`.
 pub fn Seats.first_free_with<K: Key + Copy + Owned, V: Plain, O: Key + Copy + Owned>(
   self,
-  key: read K,
+  key: K,
   other: Seats<O, V>,
-  other_key: read O,
+  other_key: O,
   end: Size,
 ) -> Int? {
   claim if result is some(slot) {
@@ -42,7 +42,7 @@ pub fn Seats.first_free_with<K: Key + Copy + Owned, V: Plain, O: Key + Copy + Ow
 }
 
 // The slots below `end` that are free for a key, in order.
-pub fn Seats.free_slots(self, key: read K, end: Size) -> List<Int> {
+pub fn Seats.free_slots(self, key: K, end: Size) -> List<Int> {
   claim every slot in result { 0 <= slot < end and @get(key, slot) is none }
   claim every slot in 0..end { @get(key, slot) is not none or result.has(slot) }
 
@@ -59,7 +59,7 @@ fn is_free<V: Plain>(row: read Map<Int, V>?, slot: Int) -> Bool {
   not (row is some(taken) and taken.has(slot))
 }
 
-pub fn Seats.put(edit self, key: read K, slot: Int, value: V) {
+pub fn Seats.put(edit self, key: K, slot: Int, value: V) {
   claim every any_key: K, any_slot: Int {
     @get(any_key, any_slot)
       == if any_key == key and any_slot == slot {
@@ -72,7 +72,7 @@ pub fn Seats.put(edit self, key: read K, slot: Int, value: V) {
   @rows.get_or_insert(key, Map())[slot] = value
 }
 
-pub fn Seats.clear(edit self, key: read K, slot: Int) {
+pub fn Seats.clear(edit self, key: K, slot: Int) {
   claim every any_key: K, any_slot: Int {
     @get(any_key, any_slot)
       == if any_key == key and any_slot == slot { none } else { (old self).get(any_key, any_slot) }

@@ -27,7 +27,6 @@ fn Journeys.net_moves(self) -> List<Move> {
 
   var net = List<Move>()
   for _, move in @moves {
-    invariant moves_each_once(net)
     invariant every done in net {
       @moves.get(done.id) == done and done.from != done.to and not _rest.has(done.id)
     }

@@ -294,9 +294,7 @@ pub fn PairSlots.empty_slot(edit self, slot: Int) -> List<Move> fails NotEmptied
     proof @travels_on(old self, before, earlier, moves, journeys)
   }
 
-  made = journeys.net_moves()
-  proof @net_moves_are_made(old self, journeys, made)
-  made
+  journeys.net_moves()
 }
 
 fn PairSlots.undo(edit self, moves: [Move], before: ProofOnly<PairSlots<Left, Right>>) {

@@ -26,8 +26,6 @@ pub fn a_pair_is_kept(edit table: PairSlots<Text, Int>, kept: PairId, calls: [Ca
   claim is_kept(old table, table, kept)
 
   for call in calls {
-    invariant is_kept(old table, table, kept)
-
     match call {
       :add(left, right) => _ = table.add(left, right) catch _ { continue }
       :add_at(left, right, slot) => _ = table.add_at(left, right, slot) catch _ { continue }

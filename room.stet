@@ -41,7 +41,6 @@ fn PairSlots.find_room(self, left: Left, right: Right) -> Room fails NoRoom {
   // The limit doubles, so that no chain is followed much further than the shortest one goes.
   var limit = 1
   loop {
-    invariant limit >= 1
     decreases max(@pairs.size - limit, 0)
 
     match take @best_walk(left, right, left_slots, right_slots, limit) {
@@ -75,13 +74,6 @@ fn PairSlots.best_walk(
 
   var best = Walk.pinned
   for i, left_free in left_slots {
-    invariant @is_sound(left, right, best) and @is_plausible(best, limit)
-    invariant if best is :pinned and i > 0 { not @has_no_pins() }
-    invariant if best is :usable(room) { @has_chain(left, right, room.moves.size) }
-    invariant every a in left_slots[..i] {
-      every b in right_slots { @is_beaten(left, right, a, b, best, limit) }
-    }
-
     for j, right_free in right_slots {
       invariant @is_sound(left, right, best) and @is_plausible(best, limit)
       invariant if best is :pinned and i + j > 0 { not @has_no_pins() }

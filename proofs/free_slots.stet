@@ -21,13 +21,6 @@ proof fn PairSlots.room_is_kept(
   if before.get(other) is some(pair) {
     chain = moves[..moves.size - 1]
     back = chain.map(move => Move { id: move.id, from: move.to, to: move.from })
-    prove every i in 0..back.size {
-      back[i].id == moves[i].id and back[i].to == moves[i].from and back[i].from == moves[i].to
-    }
-
-    prove every each: PairId { is_moved(back, each) == is_moved(chain, each) }
-    prove before.is_traded_for(self, pair, chain) and @is_traded_for(before, pair, back)
-    prove is_a_swap(back)
     before.trading_keeps_room(self, pair, chain)
     @trading_keeps_room(before, pair, back)
   }

@@ -30,7 +30,7 @@ spec fn PairSlots.is_beaten(
   }
 }
 
-// Whether a walk's outcome is within its limit, or else has a reason not to be.
+// A usable chain is within the limit, and one can only be too long if the table has more pairs.
 spec fn PairSlots.is_plausible(self, walk: Walk, limit: Int) -> Bool {
   match walk {
     :usable(room) => 1 <= room.moves.size <= limit

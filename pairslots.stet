@@ -15,6 +15,10 @@ pub type PairId { number: Int }
 
 pub PairId is Equal
 
+pub PairId is Shown {
+  fn text(self) -> Text { "#{@number}" }
+}
+
 pub data Pair<Left, Right> { left: Left, right: Right, slot: Int, is_pinned: Bool = false }
 
 // A pair that was already in the table, and has changed slots.

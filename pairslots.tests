@@ -158,3 +158,7 @@ test "a chain of thousands of pairs is followed to its end" {
   for at in 0..n { _ = table.add_at((at + 1) / 2, at / 2, at % 2) }
   expect table.add(0, -1).moves == List.filled_by(n, at => moved(at + 1, at % 2, 1 - at % 2))
 }
+
+test "ids and moves can be printed" {
+  expect "{moved(3, 1, 0)}" == "Move \{ id: #3, from: 1, to: 0 }"
+}

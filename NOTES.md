@@ -13,3 +13,11 @@
 5. No more pairs move than have to: the shortest usable chain is the one that's swapped.
 6. A refusal changes nothing.
 7. A slot that's reported as emptied has no pair in it.
+
+## Other rules
+- Of equally short chains, the one with the left key's lowest free slot wins, then the one with the right key's lowest, and then the one that starts at the right key.
+- If both keys are full, the refusal names the left one. So does a clash on both sides.
+- A pin only stops a pair from moving. It can still be removed, and pinning or unpinning twice is no error.
+- A lookup in a slot that doesn't exist finds nothing. A table may have no slots, and then refuses every pair.
+- Emptying a slot tries its pairs once each, oldest first, and stops at the first that can't leave. With pins, another order might have succeeded.
+- A pair that moves and comes back while a slot is emptied isn't reported.

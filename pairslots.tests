@@ -162,3 +162,8 @@ test "a chain of thousands of pairs is followed to its end" {
 test "ids and moves can be printed" {
   expect "{moved(3, 1, 0)}" == "Move \{ id: #3, from: 1, to: 0 }"
 }
+
+test "of equally short chains, the one in the lowest slots wins, and then the right key's" {
+  var table = table_of(4, [(1, 11, 0), (2, 9, 1), (1, 12, 2), (3, 9, 3)])
+  expect table.add(1, 9) == Added { id: id_of(4), slot: 1, moves: [moved(1, 1, 0)] }
+}

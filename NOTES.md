@@ -1,23 +1,26 @@
 # Notes
 
 ## Open questions
-- **May the same two keys be paired more than once?** Taken as yes. A teacher meets a class several times a week, and the spec promises that an insertion succeeds whenever each side has a free slot. So each pair has an id of its own.
-- **Which chains are tried?** Taken as all of them: for each slot that's free on the left and each that's free on the right, the chain from either key. An insertion swaps only one chain, so with pins it can be refused although a larger reshuffle would have made room.
-- **Does an emptied slot stay closed?** Taken as no. A later insertion may use it.
+None.
 
 ## Rules that must always hold
 1. Nobody is in two places at once: no key appears twice in one slot, and both sides see the same pairs.
 2. With nothing pinned, a pair can be added whenever each of its keys has some free slot.
 3. A pinned pair never moves.
 4. Every move is reported, and no pair is lost or given another partner.
-5. No more pairs move than have to: the shortest usable chain is the one that's swapped.
+5. Pairs only move by the shortest usable chain, which is one with no pinned pair in it. Some other reshuffle might move fewer.
+   - Adding a pair moves nothing if a slot is free for both keys. Otherwise it swaps two slots along that one chain, and nothing else moves.
+   - Emptying a slot takes its pairs once each, oldest first. Each goes where a new pair of its keys would go, in the table as the earlier ones left it, and nothing else moves.
 6. A refusal changes nothing.
-7. A slot that's reported as emptied has no pair in it.
+7. A slot that's reported as emptied has no pair in it. It stays open, and a later pair may use it.
+8. Every chain is tried: for each slot that's free on the left and each that's free on the right, the chain from either key. A pair is refused, or can't leave its slot, only if none is usable. With pins, a larger reshuffle might still have made room.
+9. The same two keys may be paired more than once. Each pair has an id of its own, which is never given out again.
 
 ## Other rules
 - Of equally short chains, the one with the left key's lowest free slot wins, then the one with the right key's lowest, and then the one that starts at the right key.
 - If both keys are full, the refusal names the left one. So does a clash on both sides.
 - A pin only stops a pair from moving. It can still be removed, and pinning or unpinning twice is no error.
 - A lookup in a slot that doesn't exist finds nothing. A table may have no slots, and then refuses every pair.
-- Emptying a slot tries its pairs once each, oldest first, and stops at the first that can't leave. With pins, another order might have succeeded.
+- A slot with pinned pairs in it is refused before any pair is tried, and the refusal names the oldest of them.
+- Emptying a slot stops at the first pair that can't leave, and names it. With pins, another order might have succeeded.
 - A pair that moves and comes back while a slot is emptied isn't reported.

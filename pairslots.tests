@@ -167,3 +167,27 @@ test "of equally short chains, the one in the lowest slots wins, and then the ri
   var table = table_of(4, [(1, 11, 0), (2, 9, 1), (1, 12, 2), (3, 9, 3)])
   expect table.add(1, 9) == Added { id: id_of(4), slot: 1, moves: [moved(1, 1, 0)] }
 }
+
+// Left key 1 is only free in slot 0, and right key 0 only in slot 1.
+const no_short_chain = [(1, 3, 1), (2, 2, 1), (1, 0, 2), (4, 1, 0), (2, 3, 0), (3, 0, 0), (3, 1, 1)]
+
+test "one chain is swapped, even where another reshuffle would move fewer pairs" {
+  // Pair 0 could go to slot 0 and pair 4 to slot 2, but those two moves aren't a chain.
+  chain: List<Move> = [moved(5, 0, 1), moved(6, 1, 0), moved(3, 0, 1)]
+  var table = table_of(3, no_short_chain)
+  expect table.add(1, 0) == Added { id: id_of(7), slot: 0, moves: chain }
+
+  var wider = table_of(4, no_short_chain + [(1, 0, 3)])
+  expect wider.empty_slot(3) == chain + [moved(7, 3, 0)]
+}
+
+test "the same two keys can be paired again, and each pair has its own id" {
+  var table = table_of(2, [])
+  first = table.add(1, 9).id
+  second = table.add(1, 9).id
+  _ = table.remove(first)
+  expect table.ids() == [second] and table.right_of(1, 1) == 9
+
+  third = table.add(1, 9).id
+  expect third != first and third != second
+}

@@ -11,7 +11,7 @@ test "a chosen slot has to exist, and be free on both sides" {
   var lessons = PairSlots<Text, Int>.new(3)
   id = lessons.add_at("ann", 7, 2)
   before = lessons
-  expect lessons.add_at("ann", 8, 2) fails Clash.left_is_busy(id)
+  expect lessons.add_at("ann", each(7, 8), 2) fails Clash.left_is_busy(id)
   expect lessons.add_at("bo", 7, 2) fails Clash.right_is_busy(id)
   expect lessons.add_at("bo", 8, each(-1, 3)) fails Clash.no_such_slot
   expect lessons == before
@@ -190,4 +190,27 @@ test "the same two keys can be paired again, and each pair has its own id" {
 
   third = table.add(1, 9).id
   expect third != first and third != second
+}
+
+test "a tie between longer chains goes by the left key's free slot before the right key's" {
+  // Left key 1 is free in slots 0 and 1, and right key 9 in 2 and 3. The chains from the left key
+  // are pinned, and so is the right key's for slots 0 and 2. The other three have two pairs each.
+  var table = table_of(4, [
+    (1, 11, 2),
+    (1, 12, 3),
+    (2, 9, 0),
+    (2, 13, 2),
+    (2, 14, 3),
+    (3, 9, 1),
+    (3, 15, 2),
+    (3, 16, 3),
+  ])
+
+  for number in [0, 1, 3] { table.pin(id_of(number)) }
+  expect table.add(1, 9) == Added { id: id_of(8), slot: 0, moves: [moved(2, 0, 3), moved(4, 3, 0)] }
+}
+
+test "of two longer chains in the same slots, the right key's wins" {
+  var table = table_of(2, two_chains + [(4, 13, 1)])
+  expect table.add(1, 9).moves == [moved(3, 1, 0), moved(4, 0, 1), moved(5, 1, 0)]
 }

@@ -1,5 +1,5 @@
-// Runs the package beside a plain list of pairs, which changes only as the package says that it
-// has. The model knows nothing of walks or indexes: a chain is whatever a flood fill reaches.
+// Runs the package beside a plain list of pairs, which works out each answer from the rules in
+// NOTES.md. The model knows nothing of walks or indexes: a chain is whatever a flood fill reaches.
 import pairslots { Move, NoRoom, Pair, PairId, PairSlots }
 import random
 
@@ -49,15 +49,59 @@ fn Model.fewest_moves(self, left: Int, right: Int) -> Int? {
       chain = @flood(start, start.slot, other)
       if chain.any(row => row.is_pinned) { continue }
       var swapped = self
-      swapped.make(chain.map(row => {
-        Move { id: row.id, from: row.slot, to: start.slot + other - row.slot }
-      }))
-
+      swapped.make(swapping(chain, start.slot, other))
       if slots.any(slot => swapped.is_open(left, right, slot)) { sizes.push(chain.size) }
     }
   }
 
   sizes.min()
+}
+
+// A slot that two keys can have once these moves are made.
+data Plan { slot: Int, moves: List<Move> }
+
+// The shortest usable chains, in the order in which they win a tie.
+fn Model.shortest_chains(self, left: Int, right: Int) -> List<Plan> {
+  var plans = List<Plan>()
+  for left_free in 0..@slot_count {
+    for right_free in 0..@slot_count {
+      if @left_row(left, left_free) is not none or @right_row(right, right_free) is not none {
+        continue
+      }
+
+      for in_the_way in [@right_row(right, left_free), @left_row(left, right_free)] {
+        start = in_the_way else panic("a slot is free for both keys")
+        chain = @flood(start, left_free, right_free)
+        if chain.any(row => row.is_pinned) { continue }
+        plans.push(Plan { slot: start.slot, moves: swapping(chain, left_free, right_free) })
+      }
+    }
+  }
+
+  fewest = plans.map(plan => plan.moves.size).min()
+  plans.filter(plan => plan.moves.size == fewest)
+}
+
+fn swapping(chain: [Row], a: Int, b: Int) -> List<Move> {
+  chain.map(row => Move { id: row.id, from: row.slot, to: a + b - row.slot })
+}
+
+// Every best way to find room for two keys. The first is the one to take.
+fn Model.plans(self, left: Int, right: Int) -> List<Plan> {
+  for slot in 0..@slot_count {
+    if @is_open(left, right, slot) { return [Plan { slot, moves: [] }] }
+  }
+
+  @shortest_chains(left, right)
+}
+
+fn Model.refusal(self, left: Int, right: Int) -> NoRoom {
+  @full_side(left, right) else :chains_are_pinned
+}
+
+// The moves of one call happen at once, so their order doesn't matter.
+fn are_the_same(moves: [Move], expected: [Move]) -> Bool {
+  moves.size == expected.size and expected.all(move => moves.has(move))
 }
 
 fn Model.make(edit self, moves: [Move]) {
@@ -75,6 +119,7 @@ type Run {
   model: Model,
   key_count: Int,
   longest_chain: Int = 0,
+  longest_tie: Int = 0,
   pinned_adds: Int = 0,
   emptied: Int = 0,
   pinned_empties: Int = 0,
@@ -86,8 +131,9 @@ fn Run.new(slot_count: Size, key_count: Int) -> Run {
 
 fn Run.add(edit self, left: Int, right: Int) {
   fewest = @model.fewest_moves(left, right)
+  plans = @model.plans(left, right)
   added = @table.add(left, right) catch reason {
-    expect fewest is none and reason == (@model.full_side(left, right) else :chains_are_pinned)
+    expect fewest is none and plans.is_empty() and reason == @model.refusal(left, right)
     if reason is :chains_are_pinned {
       expect @model.rows.any(row => row.is_pinned)
       @pinned_adds += 1
@@ -97,6 +143,8 @@ fn Run.add(edit self, left: Int, right: Int) {
   }
 
   expect added.moves.size == fewest
+  expect added.slot == plans[0].slot and are_the_same(added.moves, plans[0].moves)
+  if plans.size > 1 { @longest_tie = max(@longest_tie, added.moves.size) }
   for lower in 0..added.slot { expect not @model.is_open(left, right, lower) }
   @longest_chain = max(@longest_chain, added.moves.size)
   @model.make(added.moves)
@@ -108,7 +156,9 @@ fn Run.add_at(edit self, left: Int, right: Int, slot: Int) {
     match clash {
       :no_such_slot => expect not 0 <= slot < @model.slot_count
       :left_is_busy(busy) => expect @model.left_row(left, slot)?.id == busy
-      :right_is_busy(busy) => expect @model.right_row(right, slot)?.id == busy
+      :right_is_busy(busy) => {
+        expect @model.right_row(right, slot)?.id == busy and @model.left_row(left, slot) is none
+      }
     }
 
     return
@@ -222,6 +272,6 @@ test "long runs on a crowded table agree with the model" {
     run.remove(rng.below(1000))
   }
 
-  expect run.longest_chain >= 4 and run.emptied > 0
+  expect run.longest_chain >= 4 and run.longest_tie >= 2 and run.emptied > 0
   if has_pins { expect run.pinned_adds > 0 and run.pinned_empties > 0 }
 }

@@ -128,6 +128,21 @@ test "a slot is emptied by way of a chain, and can be used again" {
   expect table.add(1, 9).slot == 2
 }
 
+test "a pair leaves its slot by a long chain when the short one is pinned" {
+  var table = table_of(3, two_chains + [(1, 9, 2)])
+  table.pin(id_of(each(3, 4)))
+  expect table.empty_slot(2) == [moved(0, 0, 1), moved(1, 1, 0), moved(2, 0, 1), moved(5, 2, 0)]
+}
+
+test "the oldest pair leaves first, and the next one finds the table as it left it" {
+  // Once pair 0 is in slot 0, it makes the chain from pair 1's right key the longer one.
+  var table = table_of(3, [(1, 11, 2), (2, 12, 2), (1, 12, 1), (2, 13, 0)])
+  expect table.empty_slot(2) == [moved(0, 2, 0), moved(3, 0, 1), moved(1, 2, 0)]
+
+  var reordered = table_of(3, [(2, 12, 2), (1, 11, 2), (1, 12, 1), (2, 13, 0)])
+  expect reordered.empty_slot(2) == [moved(2, 1, 0), moved(0, 2, 1), moved(1, 2, 1)]
+}
+
 test "a pair that moves twice is reported once" {
   // Pair 0 goes to slot 0, and is then in the way of pair 1.
   var table = table_of(3, [(1, 11, 2), (2, 12, 2), (1, 12, 1), (2, 13, 0), (3, 13, 1)])

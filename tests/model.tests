@@ -1,6 +1,6 @@
 // Runs the package beside a plain list of pairs, which works out each answer from the rules in
 // NOTES.md. The model knows nothing of walks or indexes: a chain is whatever a flood fill reaches.
-import pairslots { Move, NoRoom, Pair, PairId, PairSlots }
+import pairslots { Move, NoRoom, NotEmptied, Pair, PairId, PairSlots }
 import random
 
 data Row { id: PairId, left: Int, right: Int, slot: Int, is_pinned: Bool = false }
@@ -99,6 +99,32 @@ fn Model.refusal(self, left: Int, right: Int) -> NoRoom {
   @full_side(left, right) else :chains_are_pinned
 }
 
+// The moves that take each pair out of a slot, in turn. The rows are oldest first.
+fn Model.rounds_to_empty(self, slot: Int) -> List<List<Move>> fails NotEmptied {
+  if not 0 <= slot < @slot_count { fail :no_such_slot }
+  leaving = @rows.filter(row => row.slot == slot)
+  if leaving.first_where(row => row.is_pinned) is some(row) { fail :pinned(row.id) }
+
+  var model = self, rounds = List<List<Move>>()
+  for row in leaving {
+    plans = model.plans(row.left, row.right)
+    plan = plans.first() else fail :stuck(row.id, model.refusal(row.left, row.right))
+    round = plan.moves + [Move { id: row.id, from: slot, to: plan.slot }]
+    model.make(round)
+    rounds.push(round)
+  }
+
+  rounds
+}
+
+fn Model.moves_since(self, before: Model) -> List<Move> {
+  moves = List.filled_by(@rows.size, at => {
+    Move { id: @rows[at].id, from: before.rows[at].slot, to: @rows[at].slot }
+  })
+
+  moves.filter(move => move.from != move.to)
+}
+
 // The moves of one call happen at once, so their order doesn't matter.
 fn are_the_same(moves: [Move], expected: [Move]) -> Bool {
   moves.size == expected.size and expected.all(move => moves.has(move))
@@ -123,6 +149,8 @@ type Run {
   pinned_adds: Int = 0,
   emptied: Int = 0,
   pinned_empties: Int = 0,
+  longest_exit_among_pins: Int = 0,
+  came_back: Int = 0,
 }
 
 fn Run.new(slot_count: Size, key_count: Int) -> Run {
@@ -168,27 +196,36 @@ fn Run.add_at(edit self, left: Int, right: Int, slot: Int) {
 }
 
 fn Run.empty_slot(edit self, slot: Int) {
-  leaving = @model.rows.filter(row => row.slot == slot)
-  moves = @table.empty_slot(slot) catch reason {
-    match reason {
-      :no_such_slot => expect not 0 <= slot < @model.slot_count
-      :pinned(id) => expect leaving.any(row => row.id == id and row.is_pinned)
-      :stuck(id, why) => {
-        stuck = leaving.first_where(row => row.id == id) else panic("it wasn't in the slot")
-        expect why == (@model.full_side(stuck.left, stuck.right) else :chains_are_pinned)
-        if why is :chains_are_pinned {
-          expect @model.rows.any(row => row.is_pinned)
-          @pinned_empties += 1
-        }
+  has_pins = @model.rows.any(row => row.is_pinned)
+  rounds = @model.rounds_to_empty(slot) catch reason {
+    expect @table.empty_slot(slot) fails reason
+    if reason is :stuck(id, why) {
+      stuck = @model.rows.first_where(row => row.id == id) else panic("it isn't in the table")
+      expect why == @model.refusal(stuck.left, stuck.right)
+      if why is :chains_are_pinned {
+        expect has_pins
+        @pinned_empties += 1
       }
     }
 
     return
   }
 
+  var expected = copy @model
+  for round in rounds { expected.make(round) }
+  moves = @table.empty_slot(slot)
+  expect are_the_same(moves, expected.moves_since(@model))
   @model.make(moves)
-  expect 0 <= slot < @model.slot_count and @model.rows.all(row => row.slot != slot)
-  if moves.size > leaving.size { @emptied += 1 }
+  expect @model.rows.all(row => row.slot != slot)
+
+  if moves.size > rounds.size { @emptied += 1 }
+  for round in rounds {
+    if has_pins {
+      @longest_exit_among_pins = max(@longest_exit_among_pins, round.size - 1)
+    }
+
+    @came_back += round.count(move => not moves.any(net => net.id == move.id))
+  }
 }
 
 fn Run.remove(edit self, pick: Int) {
@@ -274,4 +311,53 @@ test "long runs on a crowded table agree with the model" {
 
   expect run.longest_chain >= 4 and run.longest_tie >= 2 and run.emptied > 0
   if has_pins { expect run.pinned_adds > 0 and run.pinned_empties > 0 }
+}
+
+// Fills a table at random, and leaves each key a slot to spare, so that most slots can be emptied
+// but few without chains. Some pairs are removed, so that they aren't stored in order of age.
+fn tight_run(slot_count: Size, key_count: Int, pin_count: Int, edit rng: random.Rng) -> Run {
+  var run = Run.new(slot_count, key_count)
+  for _ in 0..10 * slot_count * key_count {
+    left = rng.below(key_count)
+    right = rng.below(key_count)
+    if run.model.rows.count(row => row.left == left) < slot_count - 1
+        and run.model.rows.count(row => row.right == right) < slot_count - 1 {
+      run.add_at(left, right, rng.below(slot_count))
+    }
+
+    if rng.below(100) == 0 { run.remove(rng.below(1000)) }
+  }
+
+  for _ in 0..pin_count { run.toggle_pin(rng.below(1000)) }
+  run
+}
+
+fn Run.try_each_slot(edit self) {
+  table = @table
+  model = @model
+  for slot in 0..model.slot_count {
+    @table = table
+    @model = model
+    @empty_slot(slot)
+    @compare()
+  }
+}
+
+test "each slot of a tight table is emptied as the model says" (seed: u32) {
+  var rng = random.new(Int(seed))
+  var run = tight_run(Size(3 + rng.below(3)), 4 + rng.below(9), rng.below(5), edit rng)
+  run.try_each_slot()
+}
+
+test "tight tables reach long chains among pins, refusals and round trips" {
+  (slot_count, key_count) = each((3, 20), (4, 12), (5, 9))
+  var rng = random.new(2027), runs = List<Run>()
+  for at in 0..100 {
+    var run = tight_run(slot_count, key_count, at % 5, edit rng)
+    run.try_each_slot()
+    runs.push(run)
+  }
+
+  expect runs.any(run => run.longest_exit_among_pins >= 4)
+  expect runs.any(run => run.pinned_empties > 0) and runs.any(run => run.came_back > 0)
 }

@@ -186,6 +186,12 @@ pub fn PairSlots.add(edit self, take left: Left, take right: Right) -> Added fai
       and @has_made(old self, result.moves, newcomer: result.id)
   }
 
+  claim if succeeds {
+    (old self).is_best_room(old left, old right, result.slot, result.moves)
+  }
+
+  claim if fails reason { (old self).has_no_room(old left, old right, reason) }
+
   // It refuses only if no chain is usable, and otherwise no usable chain is shorter than its own.
   claim if succeeds { (old self).has_chain(old left, old right, result.moves.size) }
   claim every length: Int {

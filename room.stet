@@ -19,6 +19,8 @@ type Walk = usable(Room) | too_long | pinned
 
 fn PairSlots.find_room(self, left: Left, right: Right) -> Room fails NoRoom {
   claim if succeeds { @makes_room(left, right, result) }
+  claim if succeeds { @is_best_room(left, right, result.slot, result.moves) }
+  claim if fails reason { @has_no_room(left, right, reason) }
   claim if succeeds { @has_chain(left, right, result.moves.size) }
   claim every length: Int {
     if @has_chain(left, right, length) { succeeds and result.moves.size <= length }

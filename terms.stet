@@ -110,6 +110,79 @@ pub spec fn PairSlots.has_chain(self, left: Left, right: Right, length: Int) -> 
   }
 }
 
+// Whether the moves swap the two slots along the whole of the chain that starts at `first`.
+pub spec fn PairSlots.is_chain(
+  self,
+  first: PairId?,
+  left_free: Int,
+  right_free: Int,
+  moves: [Move],
+) -> Bool {
+  moves.size > 0
+    and first == moves[0].id
+    and (every move in moves {
+      (move.from == left_free and move.to == right_free)
+        or (move.from == right_free and move.to == left_free)
+    })
+    and (every i in 1..moves.size {
+      @after(moves[i - 1].id, left_free, right_free) == moves[i].id
+    })
+    and @after(moves[moves.size - 1].id, left_free, right_free) is none
+}
+
+// The free slot of the left key, and of the right key, that a chain swaps to make room in `slot`.
+pub spec fn PairSlots.swapped_slots(self, left: Left, slot: Int, moves: [Move]) -> (Int, Int) {
+  other = if moves.size > 0 { moves[0].to } else { slot }
+  if @id_by_left(left, slot) is none { (slot, other) } else { (other, slot) }
+}
+
+// Whether the moves are one chain, which starts with the pair that keeps these keys out of `slot`.
+pub spec fn PairSlots.is_chain_for(
+  self,
+  left: Left,
+  right: Right,
+  slot: Int,
+  moves: [Move],
+) -> Bool {
+  opaque
+
+  (left_free, right_free) = @swapped_slots(left, slot, moves)
+  first = if slot == left_free { @id_by_right(right, slot) } else { @id_by_left(left, slot) }
+  @id_by_left(left, left_free) is none
+    and @id_by_right(right, right_free) is none
+    and @is_chain(first, left_free, right_free, moves)
+}
+
+// Whether these are the slot and the moves that the rules choose for two keys.
+pub spec fn PairSlots.is_best_room(
+  self,
+  left: Left,
+  right: Right,
+  slot: Int,
+  moves: [Move],
+) -> Bool {
+  opaque
+
+  if moves.size == 0 {
+    @is_open(left, right, slot) and every lower in 0..slot { not @is_open(left, right, lower) }
+  } else {
+    @may_move(moves)
+      and @is_chain_for(left, right, slot, moves)
+      and not @has_chain(left, right, moves.size - 1)
+  }
+}
+
+// Whether no chain is usable for two keys, and `reason` says why.
+pub spec fn PairSlots.has_no_room(self, left: Left, right: Right, reason: NoRoom) -> Bool {
+  opaque
+
+  (every length: Int { not @has_chain(left, right, length) }) and match reason {
+    :left_is_full => not @left_has_room(left)
+    :right_is_full => @left_has_room(left) and not @right_has_room(right)
+    :chains_are_pinned => @left_has_room(left) and @right_has_room(right) and not @has_no_pins()
+  }
+}
+
 pub spec fn PairSlots.has_no_pins(self) -> Bool {
   every id: PairId { @get(id)?.is_pinned != true }
 }

@@ -57,7 +57,9 @@ spec fn PairSlots.is_free_for_either(self, left: Left, right: Right, slot: Int) 
 }
 
 spec fn PairSlots.is_sound(self, left: Left, right: Right, walk: Walk) -> Bool {
-  if walk is :usable(room) { @makes_room(left, right, room) }
+  if walk is :usable(room) {
+    @makes_room(left, right, room) and @is_chain_for(left, right, room.slot, room.moves)
+  }
 }
 
 // The pair before this one in a chain, which is the opposite of `after`.
@@ -124,6 +126,10 @@ proof fn PairSlots.chain_makes_room(self, left: Left, right: Right, route: Route
   } by {
     @chain_can_be_swapped(route, room.moves)
     @chain_frees_its_slot(left, right, route, room.moves)
+  }
+
+  claim every room: Room {
+    if @is_whole(route, room) { @is_chain_for(left, right, room.slot, room.moves) }
   }
 }
 

@@ -64,10 +64,12 @@ fn PairSlots.best_walk(
 ) -> Walk {
   proved require every slot in left_slots { @is_left_only(left, right, slot) }
   proved require every slot in right_slots { @is_right_only(left, right, slot) }
+  proved require @lists_free_slots(left, right, left_slots, right_slots)
   proved require limit >= 1 and left_slots.size > 0 and right_slots.size > 0
   claim @is_sound(left, right, result) and @is_plausible(result, limit)
   claim if result is :pinned { not @has_no_pins() }
   claim if result is :usable(room) { @has_chain(left, right, room.moves.size) }
+  claim if result is :usable(room) { @wins_ties(left, right, room.slot, room.moves) }
   claim every left_free in left_slots {
     every right_free in right_slots {
       @is_beaten(left, right, left_free, right_free, result, limit)
@@ -80,6 +82,7 @@ fn PairSlots.best_walk(
       invariant @is_sound(left, right, best) and @is_plausible(best, limit)
       invariant if best is :pinned and i + j > 0 { not @has_no_pins() }
       invariant if best is :usable(room) { @has_chain(left, right, room.moves.size) }
+      invariant if best is :usable(room) { @wins_ties(left, right, room.slot, room.moves) }
       invariant every a in left_slots[..i] {
         every b in right_slots { @is_beaten(left, right, a, b, best, limit) }
       }
@@ -102,8 +105,13 @@ fn PairSlots.best_walk(
 
       proof @chain_makes_room(left, right, from_right)
       proof @chain_makes_room(left, right, from_left)
+      proof @earlier_slots_are_beaten(left, right, left_slots, right_slots, i, j, best, limit)
+      spec earlier = best
       @improve(edit best, from_right, limit)
+      proof @first_found_wins_ties(left, right, from_right, earlier, best, limit)
+      spec so_far = best
       @improve(edit best, from_left, limit)
+      proof @first_found_wins_ties(left, right, from_left, so_far, best, limit)
 
       // No slot is free for both keys, so nothing can beat one move.
       if best is :usable(room) and room.moves.size == 1 { return best }
@@ -120,7 +128,9 @@ fn PairSlots.improve(self, edit best: Walk, route: Route, limit: Int) {
   claim @is_plausible(best, limit)
   claim if best is :pinned { not @has_no_pins() }
   claim if best is :usable(room) and best != old best {
-    @is_whole(route, room) and @is_usable_route(route, room.moves.size)
+    @is_whole(route, room)
+      and @is_usable_route(route, room.moves.size)
+      and (old best).rules_out(room.moves.size, limit)
   }
 
   claim every length: Int {

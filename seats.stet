@@ -45,6 +45,7 @@ pub fn Seats.first_free_with<K: Key + Copy + Owned, V: Plain, O: Key + Copy + Ow
 pub fn Seats.free_slots(self, key: K, end: Size) -> List<Int> {
   claim every slot in result { 0 <= slot < end and @get(key, slot) is none }
   claim every slot in 0..end { @get(key, slot) is not none or result.has(slot) }
+  claim result.is_sorted()
 
   row = @rows.get(key)
   var free = List<Int>()

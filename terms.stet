@@ -153,6 +153,25 @@ pub spec fn PairSlots.is_chain_for(
     and @is_chain(first, left_free, right_free, moves)
 }
 
+// Whether no chain that would win a tie with this one is as short. Ties go by the left key's free
+// slot, then by the right key's, and then to the chain that starts at the right key.
+pub spec fn PairSlots.wins_ties(self, left: Left, right: Right, slot: Int, moves: [Move]) -> Bool {
+  opaque
+
+  (left_free, right_free) = @swapped_slots(left, slot, moves)
+  (every a in 0..@slot_count {
+    every b in 0..@slot_count {
+      if @id_by_left(left, a) is none
+          and @id_by_right(right, b) is none
+          and (a < left_free or (a == left_free and b < right_free)) {
+        not @can_swap(left, right, a, b, moves.size)
+      }
+    }
+  })
+    and (slot == left_free
+      or not @is_usable(@id_by_right(right, left_free), left_free, right_free, moves.size))
+}
+
 // Whether these are the slot and the moves that the rules choose for two keys.
 pub spec fn PairSlots.is_best_room(
   self,
@@ -169,6 +188,7 @@ pub spec fn PairSlots.is_best_room(
     @may_move(moves)
       and @is_chain_for(left, right, slot, moves)
       and not @has_chain(left, right, moves.size - 1)
+      and @wins_ties(left, right, slot, moves)
   }
 }
 

@@ -64,6 +64,11 @@ fn PairSlots.move_out(edit self, id: PairId) -> List<Move> fails NoRoom {
     @has_made(old self, result, newcomer: none) and is_moved(result, id)
   }
 
+  claim if succeeds { @has_moved_out(old self, id, result) }
+  claim if fails reason {
+    @get(id) is some(pair) and @has_no_room(pair.left, pair.right, reason)
+  }
+
   claim if succeeds and (old self).get(id) is some(pair) {
     every move in result {
       move.to != pair.slot and (move.from != pair.slot or move.id == id)
@@ -79,7 +84,9 @@ fn PairSlots.move_out(edit self, id: PairId) -> List<Move> fails NoRoom {
 
   pair = @pairs[id]
   room = @find_room(pair.left, pair.right)
+  spec chain = room.moves
   moves = room.moves + [Move { id, from: pair.slot, to: room.slot }]
+  prove moves[..moves.size - 1] == chain
   @apply(moves)
   prove every other: PairId {
     if other != id and (old self).get(other)?.slot == (old self).get(id)?.slot {

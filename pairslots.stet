@@ -119,6 +119,7 @@ pub fn PairSlots.get(self, id: PairId) -> read Pair<Left, Right>? { @pairs.get(i
 // The ids of all the pairs, oldest first.
 pub fn PairSlots.ids(self) -> List<PairId> {
   claim every id: PairId { result.has(id) == (@get(id) is not none) }
+  claim is_oldest_first(result)
 
   @pairs.keys().sorted_by(id => id.number)
 }
@@ -130,6 +131,7 @@ pub fn PairSlots.ids_in(self, slot: Int) -> List<PairId> {
   }
 
   claim result.all_distinct(id => id)
+  claim is_oldest_first(result)
 
   var ids = List<PairId>()
   for id, pair in @pairs {
@@ -267,6 +269,14 @@ pub fn PairSlots.empty_slot(edit self, slot: Int) -> List<Move> fails NotEmptied
     every id: PairId { @get(id)?.slot != slot }
   }
 
+  // Each pair leaves by its own best chain, oldest first. Only one that has none is stuck.
+  claim if succeeds { @has_moved_out_each(old self, (old self).ids_in(slot)) }
+  claim if fails reason {
+    (old self).cannot_empty(slot, (old self).ids_in(slot), reason)
+  }
+
+  claim if succeeds { 0 <= slot < @slot_count }
+
   // With nothing pinned, only a slot that some key can't do without is refused.
   claim if (old self).has_no_pins() and 0 <= slot < @slot_count {
     succeeds == every id: PairId {
@@ -281,6 +291,7 @@ pub fn PairSlots.empty_slot(edit self, slot: Int) -> List<Move> fails NotEmptied
   var journeys = Journeys.new()
   for at, id in leaving {
     invariant @has_traveled(old self, journeys)
+    invariant @has_moved_out_each(old self, leaving[..at])
     invariant every i in at..leaving.size {
       @has_room(leaving[i]) == (old self).has_room(leaving[i])
     }
@@ -295,6 +306,7 @@ pub fn PairSlots.empty_slot(edit self, slot: Int) -> List<Move> fails NotEmptied
     spec before = self
     spec earlier = journeys
     moves = @move_out(id) catch reason {
+      proof @gets_stuck(old self, leaving[..at], id, reason)
       made = journeys.net_moves()
       proof @net_moves_are_made(old self, journeys, made)
       @undo(made, proof_only(old self))
@@ -303,6 +315,7 @@ pub fn PairSlots.empty_slot(edit self, slot: Int) -> List<Move> fails NotEmptied
 
     journeys.record(moves)
     proof @travels_on(old self, before, earlier, moves, journeys)
+    proof @one_more_moves_out(old self, before, leaving, at, moves)
   }
 
   journeys.net_moves()

@@ -58,6 +58,14 @@ pub spec fn is_moved(moves: [Move], id: PairId) -> Bool {
   any move in moves { move.id == id }
 }
 
+pub spec fn PairId.is_older_than(self, other: PairId) -> Bool { @number < other.number }
+
+pub spec fn is_oldest_first(ids: [PairId]) -> Bool {
+  every j in 0..ids.size {
+    every i in 0..j { ids[i].is_older_than(ids[j]) }
+  }
+}
+
 // The pair that would have to move if this one changed between the two slots. It's none at the end
 // of a chain.
 pub spec fn PairSlots.after(self, id: PairId, left_free: Int, right_free: Int) -> PairId? {
@@ -218,4 +226,61 @@ pub spec fn PairSlots.right_has_room(self, right: Right) -> Bool {
 // Whether both keys of a pair have a free slot.
 pub spec fn PairSlots.has_room(self, id: PairId) -> Bool {
   @get(id) is some(pair) and @left_has_room(pair.left) and @right_has_room(pair.right)
+}
+
+// Whether a pair has gone where a new pair of its keys would go, and nothing else has changed but
+// the chain that made room for it. Its own move is the last.
+pub spec fn PairSlots.has_moved_out(
+  self,
+  before: PairSlots<Left, Right>,
+  id: PairId,
+  moves: [Move],
+) -> Bool {
+  opaque
+
+  own = moves.last() else return false
+  own.id == id
+    and before.get(id) is some(pair)
+    and before.is_best_room(pair.left, pair.right, own.to, moves[..moves.size - 1])
+    and @has_made(before, moves, newcomer: none)
+}
+
+// Whether this is what `start` becomes when these pairs move out, one after another.
+pub spec fn PairSlots.has_moved_out_each(
+  self,
+  start: PairSlots<Left, Right>,
+  ids: [PairId],
+) -> Bool {
+  opaque
+
+  decreases ids.size
+
+  id = ids.last() else return @has_made(start, [], newcomer: none)
+  any before: PairSlots<Left, Right> {
+    before.has_moved_out_each(start, ids[..ids.size - 1])
+      and any moves: List<Move> { @has_moved_out(before, id, moves) }
+  }
+}
+
+// Whether a pair has no usable chain once the `earlier` pairs have moved out.
+pub spec fn PairSlots.is_stuck_after(self, earlier: [PairId], id: PairId, reason: NoRoom) -> Bool {
+  opaque
+
+  any midway: PairSlots<Left, Right> {
+    midway.has_moved_out_each(self, earlier)
+      and midway.get(id) is some(pair)
+      and midway.has_no_room(pair.left, pair.right, reason)
+  }
+}
+
+// Whether the rules refuse to empty a slot for this reason. Its pairs are `leaving`, oldest first.
+pub spec fn PairSlots.cannot_empty(self, slot: Int, leaving: [PairId], reason: NotEmptied) -> Bool {
+  pinned = leaving.first_where(id => @get(id)?.is_pinned == true)
+  match reason {
+    :no_such_slot => not 0 <= slot < @slot_count
+    :pinned(id) => pinned == id
+    :stuck(id, why) => pinned is none and any at in 0..leaving.size {
+      leaving[at] == id and @is_stuck_after(leaving[..at], id, why)
+    }
+  }
 }

@@ -54,3 +54,28 @@ proof fn PairSlots.net_moves_are_made(
   require @has_traveled(start, journeys), journeys.nets_to(net)
   claim @has_made(start, net, newcomer: none)
 }
+
+proof fn PairSlots.one_more_moves_out(
+  self,
+  start: PairSlots<Left, Right>,
+  before: PairSlots<Left, Right>,
+  ids: [PairId],
+  at: Int,
+  moves: List<Move>,
+) {
+  require 0 <= at < ids.size
+  require before.has_moved_out_each(start, ids[..at]), @has_moved_out(before, ids[at], moves)
+  claim @has_moved_out_each(start, ids[..at + 1])
+}
+
+proof fn PairSlots.gets_stuck(
+  self,
+  start: PairSlots<Left, Right>,
+  earlier: [PairId],
+  id: PairId,
+  reason: NoRoom,
+) {
+  require @has_moved_out_each(start, earlier)
+  require @get(id) is some(pair) and @has_no_room(pair.left, pair.right, reason)
+  claim start.is_stuck_after(earlier, id, reason)
+}

@@ -7,6 +7,7 @@ fn PairSlots.insert(edit self, take pair: Pair<Left, Right>) -> PairId {
   claim (old self).get(result) is none and @get(result) == old pair
   claim every id: PairId { id == result or @get(id) == (old self).get(id) }
   claim @slot_count == old @slot_count
+  claim result.number == old @next_number
 
   id = PairId { number: @next_number }
   @next_number = @next_number.checked_add(1) else ids_have_run_out()
@@ -60,6 +61,7 @@ fn PairSlots.seat(edit self, id: PairId, take pair: Pair<Left, Right>) {
 fn PairSlots.move_out(edit self, id: PairId) -> List<Move> fails NoRoom {
   proved require @get(id) is some(pair) and not pair.is_pinned
   claim if fails { identical(self, old self) }
+  claim @next_number == old @next_number
   claim if succeeds {
     @has_made(old self, result, newcomer: none) and is_moved(result, id)
   }
@@ -101,7 +103,7 @@ fn PairSlots.move_out(edit self, id: PairId) -> List<Move> fails NoRoom {
 
 fn PairSlots.undo(edit self, moves: [Move], before: ProofOnly<PairSlots<Left, Right>>) {
   proved require @has_made(before, moves, newcomer: none)
-  claim @has_made(before, [], newcomer: none)
+  claim @has_made(before, [], newcomer: none) and @next_number == old @next_number
 
   back = moves.map(move => Move { id: move.id, from: move.to, to: move.from })
   prove every i in 0..moves.size {

@@ -102,6 +102,8 @@ pub type PairSlots<Left: Key + Copy + Owned, Right: Key + Copy + Owned> {
       @pairs.get(id) is some(pair) and pair.right == right and pair.slot == slot
     }
   }
+  // No id is taken back, so none is given out twice.
+  claim every pub method { @next_number >= old @next_number }
 
 pub fn PairSlots.new(slot_count: Size) -> PairSlots<Left, Right> {
   claim result.slot_count == slot_count
@@ -111,7 +113,11 @@ pub fn PairSlots.new(slot_count: Size) -> PairSlots<Left, Right> {
 }
 
 // The number of pairs.
-pub fn PairSlots.size(self) -> Size { @pairs.size }
+pub fn PairSlots.size(self) -> Size {
+  claim result == @ids().size
+
+  @pairs.size
+}
 
 // Returns none if the pair has been removed.
 pub fn PairSlots.get(self, id: PairId) -> read Pair<Left, Right>? { @pairs.get(id) }
@@ -184,6 +190,7 @@ pub fn PairSlots.add(edit self, take left: Left, take right: Right) -> Added fai
   claim if fails { identical(self, old self) }
   claim if succeeds {
     (old self).get(result.id) is none
+      and (old self).is_new(result.id)
       and @get(result.id) == Pair { left: old left, right: old right, slot: result.slot }
       and @has_made(old self, result.moves, newcomer: result.id)
   }
@@ -217,9 +224,11 @@ pub fn PairSlots.add_at(edit self, take left: Left, take right: Right, slot: Int
     fails Clash {
   claim succeeds == (old self).is_open(old left, old right, slot)
   claim if fails { identical(self, old self) }
+  claim if fails clash { (old self).has_clash(old left, old right, slot, clash) }
   claim @slot_count == old @slot_count
   claim if succeeds {
     (old self).get(result) is none
+      and (old self).is_new(result)
       and @get(result) == Pair { left: old left, right: old right, slot }
       and every id: PairId { id == result or @get(id) == (old self).get(id) }
   }
@@ -265,6 +274,7 @@ pub fn PairSlots.empty_slot(edit self, slot: Int) -> List<Move> fails NotEmptied
   claim terminates
   claim never panics
   claim @has_made(old self, if succeeds { result } else { [] }, newcomer: none)
+  claim every id: PairId { @has_given(id) == (old self).has_given(id) }
   claim if succeeds {
     every id: PairId { @get(id)?.slot != slot }
   }
@@ -290,7 +300,7 @@ pub fn PairSlots.empty_slot(edit self, slot: Int) -> List<Move> fails NotEmptied
 
   var journeys = Journeys.new()
   for at, id in leaving {
-    invariant @has_traveled(old self, journeys)
+    invariant @has_traveled(old self, journeys) and @next_number == old @next_number
     invariant @has_moved_out_each(old self, leaving[..at])
     invariant every i in at..leaving.size {
       @has_room(leaving[i]) == (old self).has_room(leaving[i])

@@ -20,22 +20,24 @@ pub type Call =
   | unpin(PairId)
   | empty_slot(Int)
 
+fn make(edit table: PairSlots<Text, Int>, call: Call) {
+  match call {
+    :add(left, right) => _ = table.add(left, right) catch _ { return }
+    :add_at(left, right, slot) => _ = table.add_at(left, right, slot) catch _ { return }
+    :remove(id) => _ = table.remove(id)
+    :pin(id) => table.pin(id) catch _ {}
+    :unpin(id) => table.unpin(id) catch _ {}
+    :empty_slot(slot) => _ = table.empty_slot(slot) catch _ { return }
+  }
+}
+
 // Whatever is done to the other pairs, and whatever is refused, this one keeps its keys. If it's
 // pinned, it keeps its slot too.
 pub fn a_pair_is_kept(edit table: PairSlots<Text, Int>, kept: PairId, calls: [Call]) {
   claim is_kept(old table, table, kept)
 
   for call in calls {
-    match call {
-      :add(left, right) => _ = table.add(left, right) catch _ { continue }
-      :add_at(left, right, slot) => _ = table.add_at(left, right, slot) catch _ { continue }
-      :remove(id) => if id != kept { _ = table.remove(id) }
-      :pin(id) => table.pin(id) catch _ {}
-      :unpin(id) => if id != kept {
-        table.unpin(id) catch _ {}
-      }
-      :empty_slot(slot) => _ = table.empty_slot(slot) catch _ { continue }
-    }
+    if call != :remove(kept) and call != :unpin(kept) { make(edit table, call) }
   }
 }
 
@@ -45,5 +47,17 @@ spec fn is_kept(before: PairSlots<Text, Int>, after: PairSlots<Text, Int>, id: P
       and now.left == was.left
       and now.right == was.right
       and if was.is_pinned { now.is_pinned and now.slot == was.slot }
+  }
+}
+
+// Whatever is done after a pair is removed, its id never finds another pair.
+pub fn a_removed_pair_stays_gone(edit table: PairSlots<Text, Int>, gone: PairId, calls: [Call]) {
+  claim if (old table).get(gone) is not none { table.get(gone) is none }
+
+  _ = table.remove(gone) else return
+  for call in calls {
+    invariant table.has_given(gone) and table.get(gone) is none
+
+    make(edit table, call)
   }
 }

@@ -7,6 +7,15 @@ pub spec fn PairSlots.is_open(self, left: Left, right: Right, slot: Int) -> Bool
   0 <= slot < @slot_count and @id_by_left(left, slot) is none and @id_by_right(right, slot) is none
 }
 
+// Whether this is what keeps two keys out of a slot. If both are busy, it's the left one.
+pub spec fn PairSlots.has_clash(self, left: Left, right: Right, slot: Int, clash: Clash) -> Bool {
+  match clash {
+    :no_such_slot => not 0 <= slot < @slot_count
+    :left_is_busy(id) => @id_by_left(left, slot) == id
+    :right_is_busy(id) => @id_by_left(left, slot) is none and @id_by_right(right, slot) == id
+  }
+}
+
 // Whether one pair's pin has been set to `is_pinned`, and nothing else has changed.
 pub spec fn PairSlots.is_repinned(
   self,
@@ -56,6 +65,16 @@ pub spec fn moves_each_once(moves: [Move]) -> Bool {
 
 pub spec fn is_moved(moves: [Move], id: PairId) -> Bool {
   any move in moves { move.id == id }
+}
+
+// Whether the table has ever given out this id, even if its pair has since been removed.
+pub spec fn PairSlots.has_given(self, id: PairId) -> Bool { id.number < @next_number }
+
+// Whether an id is newer than any that the table has given out.
+pub spec fn PairSlots.is_new(self, id: PairId) -> Bool {
+  every other: PairId {
+    if @has_given(other) { other.is_older_than(id) }
+  }
 }
 
 pub spec fn PairId.is_older_than(self, other: PairId) -> Bool { @number < other.number }

@@ -1,6 +1,8 @@
 // Laws that say what must never happen to the package's users, with no mention of chains or moves.
 // This file is only here for its proofs, and users can't import it.
-import ./pairslots { PairId, PairSlots }
+import ./pairslots { Move, NoRoom, NotEmptied, PairId, PairSlots, is_oldest_first }
+
+part proofs/harm
 
 pub proof fn nobody_is_in_two_places(table: PairSlots<Text, Int>, a: PairId, b: PairId) {
   claim if a != b and table.get(a) is some(one) and table.get(b) is some(other) {
@@ -60,4 +62,54 @@ pub fn a_removed_pair_stays_gone(edit table: PairSlots<Text, Int>, gone: PairId,
 
     make(edit table, call)
   }
+}
+
+// Nobody is moved for nothing: one of a moved pair's keys meets someone in the slot that it left.
+pub fn a_pair_only_moves_to_make_way(edit table: PairSlots<Text, Int>, left: Text, right: Int) {
+  claim every id: PairId {
+    if (old table).get(id) is some(was) and table.get(id)?.slot != was.slot {
+      not table.is_open(was.left, was.right, was.slot)
+    }
+  }
+
+  added = table.add(left, right) catch _ { return }
+  proof each_slot_is_taken_over(old table, table, left, right, added.id, added.slot, added.moves)
+}
+
+// Whatever is pinned elsewhere, a slot's only pair can leave if another like it could be added.
+pub fn a_lone_pair_is_not_held_back(edit table: PairSlots<Text, Int>, slot: Int) -> Bool {
+  claim result
+
+  [id] = table.ids_in(slot) else return true
+  pair = copy (table.get(id) else return false)
+  var trial = copy table
+  added = trial.add(pair.left, pair.right) catch _ { return true }
+  proof first_pair_is_not_stuck(table, id, added.moves.size)
+  _ = table.empty_slot(slot) catch _ { return pair.is_pinned }
+  true
+}
+
+// If each pair in a slot can simply go to another one, the slot is emptied, and nobody else moves.
+pub fn bystanders_are_left_alone(edit table: PairSlots<Text, Int>, slot: Int) fails NotEmptied {
+  claim if 0 <= slot < table.slot_count and can_all_step_out(old table, slot) {
+    succeeds and every id: PairId {
+      (old table).get(id)?.slot == slot or table.get(id) == (old table).get(id)
+    }
+  }
+
+  proof if can_all_step_out(table, slot) { each_steps_out(table, slot, table.ids_in(slot)) }
+  _ = table.empty_slot(slot)
+}
+
+spec fn can_all_step_out(table: PairSlots<Text, Int>, slot: Int) -> Bool {
+  every id: PairId {
+    if table.get(id) is some(pair) and pair.slot == slot {
+      not pair.is_pinned and has_open_slot(table, id)
+    }
+  }
+}
+
+spec fn has_open_slot(table: PairSlots<Text, Int>, id: PairId) -> Bool {
+  table.get(id) is some(pair)
+    and any slot in 0..table.slot_count { table.is_open(pair.left, pair.right, slot) }
 }

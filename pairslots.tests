@@ -229,3 +229,15 @@ test "of two longer chains in the same slots, the right key's wins" {
   var table = table_of(2, two_chains + [(4, 13, 1)])
   expect table.add(1, 9).moves == [moved(3, 1, 0), moved(4, 0, 1), moved(5, 1, 0)]
 }
+
+// The answers would be the same if each add followed the long chain to its end, but that's over ten
+// billion steps, so the test would run out of time.
+test "a long chain isn't followed when a short one will do" {
+  n = 100_000
+  var table = table_of(2, [(0, 0, 0), (0, 1, 1)])
+  for key in 1..=n {
+    // The right key's chain is tried first, and has every earlier pair in it.
+    last = table.add_at(key, key + 1, 0)
+    expect table.add(key, key).moves == [Move { id: last, from: 0, to: 1 }]
+  }
+}

@@ -31,6 +31,7 @@ fn Journeys.net_moves(self) -> List<Move> {
       @moves.get(done.id) == done and done.from != done.to and not _rest.has(done.id)
     }
 
+    // No journey is left out.
     invariant every id: PairId {
       if @moves.get(id) is some(other) and other.from != other.to {
         _rest.has(id) or is_moved(net, id)

@@ -123,7 +123,6 @@ proof fn no_chain_is_needed(start: Table, slot: Int, ids: [PairId], count: Int) 
     if count > 0 {
       at = count - 1
       no_chain_is_needed(start, slot, ids, at)
-      prove ids[..count][..at] == ids[..at]
       prove every before: Table, moves: List<Move> {
         if only_these_moved(start, before, ids[..at])
             and later.has_moved_out(before, ids[at], moves) {
@@ -148,8 +147,6 @@ proof fn moves_alone(before: Table, later: Table, id: PairId, moves: [Move]) {
         before.can_swap(pair.left, pair.right, to, to, moves.size - 2)
       }
     }
-
-    prove before.has_chain(pair.left, pair.right, moves.size - 2)
   }
 }
 

@@ -1,4 +1,4 @@
-// Laws that say what must never happen to the package's users, with no mention of chains or moves.
+// Laws that say what must never happen to the package's users, with no mention of chains.
 // This file is only here for its proofs, and users can't import it.
 import ./pairslots { Move, NoRoom, NotEmptied, PairId, PairSlots, is_oldest_first }
 
@@ -93,7 +93,8 @@ pub fn a_lone_pair_is_not_held_back(edit table: PairSlots<Text, Int>, slot: Int)
 pub fn bystanders_are_left_alone(edit table: PairSlots<Text, Int>, slot: Int) fails NotEmptied {
   claim if 0 <= slot < table.slot_count and can_all_step_out(old table, slot) {
     succeeds and every id: PairId {
-      (old table).get(id)?.slot == slot or table.get(id) == (old table).get(id)
+      table.get(id)?.slot != slot
+        and ((old table).get(id)?.slot == slot or table.get(id) == (old table).get(id))
     }
   }
 

@@ -46,7 +46,7 @@ A key can be anything that a Map's key can, if it owns its data and can be copie
 | `add_at(left, right, slot)` | Uses that slot, moves nothing, and returns the id. | `no_such_slot`, `left_is_busy(id)`, `right_is_busy(id)` |
 | `remove(id)` | Takes the pair out and returns it, if it's there. | |
 | `pin(id)`, `unpin(id)` | Says whether the pair has to stay in its slot. | `NoSuchPair` |
-| `empty_slot(slot)` | Moves every pair out of the slot, or none. Returns the moves. The slot stays open. | `no_such_slot`, `pinned(id)`, `stuck(id, reason)` |
+| `empty_slot(slot)` | Moves every pair out of the slot, oldest first, or none. Returns the moves. The slot stays open. | `no_such_slot`, `pinned(id)`, `stuck(id, reason)` |
 | `right_of(left, slot)`, `left_of(right, slot)` | Returns a key's partner in a slot, if it has one. | |
 | `id_by_left(left, slot)`, `id_by_right(right, slot)` | Returns that pair's id. | |
 | `get(id)` | Returns the pair's `left`, `right`, `slot` and `is_pinned`, if it's there. | |
@@ -58,19 +58,34 @@ A `Move` has an `id`, a `from` and a `to`. The moves of one call happen at once,
 `add` tries every chain that starts at either key and swaps one free slot of each, but it only ever swaps one chain. So with pins, it and `empty_slot` may refuse where a larger reshuffle would have worked.
 
 ## What's proved
+A chain is usable if it has no pinned pair.
+
+**Every call**
 - No key is in one slot twice, and a lookup from either side finds the same pairs.
-- With nothing pinned, `add` succeeds exactly when each key has some free slot.
-- With or without pins, `add` succeeds exactly when some chain has no pinned pair, and it moves just as many pairs as the shortest such chain has. If a slot is free for both keys, nothing moves.
 - A pinned pair never moves. No pair is lost or changes partners, whatever is done to the others.
 - The moves that are returned are exactly the pairs that changed slots, each with its old slot and its new one.
-- A call that's refused leaves every pair as it was, and adds none.
-- When `empty_slot` succeeds, the slot is empty. With nothing pinned, it succeeds exactly when the slot exists and each key in it has some free slot.
+- A call that's refused leaves every pair as it was, and adds none. It gives the reason that NOTES.md and the table above call for.
+- No id is given out twice. `ids` and `ids_in` list each of their pairs once, oldest first.
 - `add` and `empty_slot` always finish, and don't panic, unless memory or a table's 2^63 ids run out.
 
-The code is generic, and the proofs are checked with Int and Text keys. terms.stet defines a chain for them.
+**Adding a pair**
+- With nothing pinned, `add` succeeds exactly when each key has some free slot. With or without pins, it succeeds exactly when a slot is free for both keys or some chain is usable.
+- If a slot is free for both keys, it takes the lowest, and nothing moves.
+- Otherwise it swaps two slots along one whole chain, and nothing else moves. That's the shortest usable chain, with ties broken as NOTES.md says. These rules allow only one answer.
+- A pair only moves if one of its keys then meets someone in the slot that it left.
+
+**Emptying a slot**
+- When `empty_slot` succeeds, the slot is empty. The table is the one that comes of moving its pairs out one at a time, oldest first, each to where `add` would put a new pair of its keys. Nothing else moves.
+- It's only refused if there's no such slot, a pair in it is pinned, or the pair that it names has no usable chain once the older ones have left.
+- With nothing pinned, it succeeds exactly when the slot exists and each key in it has some free slot.
+- Whatever is pinned elsewhere, an unpinned pair that's alone in its slot can leave if another pair of its keys could be added. If every pair in a slot is unpinned and has a slot that's free for both its keys, they all leave, and no other pair moves.
+
+**Where the proofs stop.** The code is generic, and the proofs are checked with Int and Text keys. They rest on the definitions of a chain and of the best one in terms.stet. They don't say that the fewest pairs move, which isn't so: a reshuffle that isn't one chain can move fewer, and so can emptying a slot in another order.
 
 ## What's only tested
-tests/model.tests compares the calls with a plain list, which finds chains by flood fill. That and the example tests are what check which slot `add` takes, which reason a refusal gives, the order of the lists, and that a removed pair's id isn't used again. When `empty_slot` succeeds among pins is only tested by examples.
+- That terms.stet means by a chain what NOTES.md does. tests/model.tests works out the slot, the moves or the refusal of each call on a plain list, which finds chains by flood fill, and the package has to agree.
+- That `add` doesn't follow a long chain when a short one will do, and that a key's index is freed with its last pair. The other costs below are only measured.
+- The order in which `empty_slot` lists its moves, and the words of some of the failures, by examples.
 
 ## Speed
 Memory grows with the pairs, and not with the number of slots. Lookups, `add_at`, `remove` and pins take constant time on average. `ids`, `ids_in` and `empty_slot` look at every pair.

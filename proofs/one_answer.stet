@@ -15,8 +15,8 @@ pub proof fn PairSlots.best_room_is_unique(
     @is_best_room(left, right, other_slot, other_moves)
   claim slot == other_slot and moves == other_moves
 
-  @best_room_is_usable(left, right, slot, moves)
-  @best_room_is_usable(left, right, other_slot, other_moves)
+  @best_room_is_usable(left, right, slot, moves, max(moves.size, other_moves.size - 1))
+  @best_room_is_usable(left, right, other_slot, other_moves, max(other_moves.size, moves.size - 1))
   prove moves.size == other_moves.size
   if moves.size > 0 {
     (left_free, right_free) = @swapped_slots(left, slot, moves)
@@ -26,24 +26,23 @@ pub proof fn PairSlots.best_room_is_unique(
   }
 }
 
-proof fn PairSlots.best_room_is_usable(self, left: Left, right: Right, slot: Int, moves: [Move]) {
-  require @is_best_room(left, right, slot, moves)
+// The best room's chain is usable within any length that it fits in.
+proof fn PairSlots.best_room_is_usable(
+  self,
+  left: Left,
+  right: Right,
+  slot: Int,
+  moves: [Move],
+  length: Int,
+) {
+  require @is_best_room(left, right, slot, moves), length >= moves.size
 
   spec slots = @swapped_slots(left, slot, moves)
-  claim every length: Int {
-    if length >= moves.size { @has_chain(left, right, length) }
-  }
-
-  claim if moves.size > 0 { @is_usable(moves[0].id, slots.0, slots.1, moves.size) }
+  claim @has_chain(left, right, length)
+  claim if moves.size > 0 { @is_usable(moves[0].id, slots.0, slots.1, length) }
 
   if moves.size > 0 {
-    prove every length: Int {
-      if length >= moves.size { @is_usable(moves[0].id, slots.0, slots.1, length) }
-    } by {
-      @chain_is_usable(moves[0].id, slots.0, slots.1, moves, 0, length)
-    }
-
-    @chain_is_usable(moves[0].id, slots.0, slots.1, moves, 0, moves.size)
+    @chain_is_usable(moves[0].id, slots.0, slots.1, moves, 0, length)
   }
 }
 

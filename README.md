@@ -80,10 +80,10 @@ A chain is usable if it has no pinned pair.
 - With nothing pinned, it succeeds exactly when the slot exists and each key in it has some free slot.
 - Whatever is pinned elsewhere, an unpinned pair that's alone in its slot can leave if another pair of its keys could be added. If every pair in a slot is unpinned and has a slot that's free for both its keys, they all leave, and no other pair moves.
 
-**Where the proofs stop.** The code is generic, and the proofs are checked with Int and Text keys. They rest on the definitions of a chain and of the best one in terms.stet. They don't say that the fewest pairs move, which isn't so: a reshuffle that isn't one chain can move fewer, and so can emptying a slot in another order.
+**Where the proofs stop.** The code is generic, and the proofs are checked with Int and Text keys. They rest on the definitions of a chain and of the best one in terms.stet. They don't say that the fewest pairs move, which isn't so: a reshuffle that isn't one chain can move fewer.
 
 ## What's only tested
-- That terms.stet means by a chain what NOTES.md does. tests/model.tests works out the slot, the moves or the refusal of each call on a plain list, which finds chains by flood fill, and the package has to agree.
+- That terms.stet means by a chain what the spec does. tests/model.tests works out the slot, the moves or the refusal of each call on a plain list, which finds chains by flood fill, and the package has to agree.
 - That `add` doesn't follow a long chain when a short one will do, and that a key's index is freed with its last pair. The other costs below are only measured.
 - The order in which `empty_slot` lists its moves, and the words of some of the failures, by examples.
 

@@ -241,3 +241,14 @@ test "a long chain isn't followed when a short one will do" {
     expect table.add(key, key).moves == [Move { id: last, from: 0, to: 1 }]
   }
 }
+
+// The test would run out of time if each add copied what the key already has.
+test "a busy key takes a low free slot at once" {
+  n = 200_000
+  var table = table_of(n + 1, List.filled_by(n, at => (0, at, at + 1)))
+  for _ in 0..n {
+    added = table.add(0, -1)
+    expect added.slot == 0
+    _ = table.remove(added.id)
+  }
+}

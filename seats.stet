@@ -11,6 +11,8 @@ pub fn Seats.new() -> Seats<K, V> {
 }
 
 pub fn Seats.get(self, key: K, slot: Int) -> V? {
+  claim never allocates
+
   row = try @rows.get(key)
   value = try row.get(slot)
   value
@@ -24,6 +26,7 @@ pub fn Seats.first_free_with<K: Key + Copy + Owned, V: Plain, O: Key + Copy + Ow
   other_key: O,
   end: Size,
 ) -> Int? {
+  claim never allocates
   claim if result is some(slot) {
     0 <= slot < end and @get(key, slot) is none and other.get(other_key, slot) is none
   }

@@ -35,8 +35,8 @@ pub fn Seats.first_free_with<K: Key + Copy + Owned, V: Plain, O: Key + Copy + Ow
     @get(key, slot) is not none or other.get(other_key, slot) is not none
   }
 
-  row = @rows.get(key)
-  other_row = other.rows.get(other_key)
+  row = @row(key)
+  other_row = other.row(other_key)
   for slot in 0..end {
     if is_free(row, slot) and is_free(other_row, slot) { return slot }
   }
@@ -50,13 +50,20 @@ pub fn Seats.free_slots(self, key: K, end: Size) -> List<Int> {
   claim every slot in 0..end { @get(key, slot) is not none or result.has(slot) }
   claim result.is_sorted()
 
-  row = @rows.get(key)
+  row = @row(key)
   var free = List<Int>()
   for slot in 0..end {
     if is_free(row, slot) { free.push(slot) }
   }
 
   free
+}
+
+// A name that's given `@rows.get(key)` itself holds a copy of the row.
+fn Seats.row(self, key: K) -> read Map<Int, V>? {
+  from self
+
+  @rows.get(key)
 }
 
 fn is_free<V: Plain>(row: read Map<Int, V>?, slot: Int) -> Bool {

@@ -252,3 +252,18 @@ test "a busy key takes a low free slot at once" {
     _ = table.remove(added.id)
   }
 }
+
+// Some of the later pairs have hundreds of free slots on each side, none in common, and no chain of
+// one pair. Following a chain for each combination of those would run out of time.
+test "a frame with thousands of slots is filled sender by sender" {
+  ports = 5
+  share = 600
+  var frame = PairSlots<Int, Int>.new(ports * share)
+  for sender in 0..ports {
+    for receiver in 0..ports {
+      for _ in 0..share { _ = frame.add(sender, receiver) }
+    }
+  }
+
+  expect frame.size() == ports * ports * share
+}

@@ -6,8 +6,9 @@ must only panic explicitly
 
 import ./seats { Seats }
 
-part journeys, moving, room, terms
-part proofs/chains, proofs/shortest, proofs/emptying, proofs/free_slots, proofs/one_answer
+part journeys, moving, room, search, terms
+part proofs/chains, proofs/bundles, proofs/shortest, proofs/one_answer
+part proofs/emptying, proofs/free_slots
 
 // Names one pair, wherever it moves. A table never gives out an id twice, but nothing ties an id to
 // its table, so use it only with the one that it came from.

@@ -56,12 +56,6 @@ spec fn PairSlots.is_free_for_either(self, left: Left, right: Right, slot: Int) 
   @id_by_left(left, slot) is none or @id_by_right(right, slot) is none
 }
 
-spec fn PairSlots.is_sound(self, left: Left, right: Right, walk: Walk) -> Bool {
-  if walk is :usable(room) {
-    @makes_room(left, right, room) and @is_chain_for(left, right, room.slot, room.moves)
-  }
-}
-
 // The pair before this one in a chain, which is the opposite of `after`.
 spec fn PairSlots.before(self, id: PairId, left_free: Int, right_free: Int) -> PairId? {
   pair = try @get(id)

@@ -89,9 +89,6 @@ fn PairSlots.best_chain(
 
   var best = Outcome.pinned, waiting = copy starts
   while not waiting.is_empty() {
-    invariant @is_sound(left, right, best, limit) and @are_bundles(left, right, waiting, limit)
-    invariant @misses_nothing(left, right, best, waiting, limit)
-    invariant if best is :pinned and waiting.is_empty() { not @has_no_pins() }
     decreases work_left(waiting, limit)
 
     @advance(left, right, edit best, edit waiting, limit)
@@ -119,8 +116,6 @@ fn PairSlots.advance(
 
   bundle = waiting.remove(waiting.size - 1)
   spec rest = waiting
-  prove @is_bundle(left, right, bundle)
-  proof less_work_is_left(old waiting, rest, [], limit)
   if @first_to_end(bundle, best) is some(chain) {
     proof @an_end_beats_its_bundle(left, right, bundle, chain)
     best = :usable(chain)

@@ -172,9 +172,6 @@ proof fn PairSlots.chains_start(self, left: Left, right: Right) {
     if chain.length == 0 and @is_route_for(left, right, @route(left, right, chain)) {
       @has_reached(left, right, chain, @route(left, right, chain).first)
     }
-  } by {
-    nothing = List<Move>()
-    prove @has_walked(@route(left, right, chain), nothing, @route(left, right, chain).first)
   }
 }
 

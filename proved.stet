@@ -14,6 +14,21 @@ pub proof fn both_sides_agree(table: PairSlots<Text, Int>, left: Text, right: In
   claim (table.right_of(left, slot) == right) == (table.left_of(right, slot) == left)
 }
 
+// The other claims say who is free by way of these two lookups, so they'd share a mistake in them.
+pub proof fn lookups_find_just_what_is_there(table: PairSlots<Text, Int>, id: PairId, slot: Int) {
+  claim every left: Text {
+    (table.id_by_left(left, slot) == id)
+      == (table.get(id) is some(pair) and pair.left == left and pair.slot == slot)
+  }
+
+  claim every right: Int {
+    (table.id_by_right(right, slot) == id)
+      == (table.get(id) is some(pair) and pair.right == right and pair.slot == slot)
+  }
+
+  claim if table.get(id)?.slot == slot { 0 <= slot < table.slot_count }
+}
+
 pub type Call =
   | add(Text, Int)
   | add_at(Text, Int, Int)

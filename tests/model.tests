@@ -361,3 +361,22 @@ test "tight tables reach long chains among pins, refusals and round trips" {
   expect runs.any(run => run.longest_exit_among_pins >= 4)
   expect runs.any(run => run.pinned_empties > 0) and runs.any(run => run.came_back > 0)
 }
+
+// Each slot is nearly the one before, and lacks left key 0 or right key 0. So those keys have many
+// free slots, whose chains run together for a while and then part.
+test "a few keys with many free slots agree with the model" (seed: u32) {
+  var rng = random.new(Int(seed))
+  var run = Run.new(Size(4 + rng.below(7)), 6), rights = List.filled_by(6, key => key)
+  rng.shuffle(edit rights)
+  for slot in 0..run.model.slot_count {
+    rights.swap(rng.below(6), rng.below(6))
+    lacks_left = rng.below(2) == 0
+    for left, right in rights {
+      if (if lacks_left { left } else { right }) != 0 { run.add_at(left, right, slot) }
+    }
+  }
+
+  for _ in 0..rng.below(12) { run.toggle_pin(rng.below(1000)) }
+  for _ in 0..4 { run.add(0, 0) }
+  run.compare()
+}

@@ -49,6 +49,11 @@ fn main() {
   _ = fill("random and full", 40, random_pairs(25_000, 40))
   _ = fill("random and full", 1000, random_pairs(1000, 1000))
   _ = fill("all meet all, in order", 300, List.filled_by(90_000, at => (at / 300, at % 300)))
+  _ = fill(
+    "five senders, in order",
+    10_000,
+    List.filled_by(50_000, at => (at / 10_000, at / 2000 % 5)),
+  )
   _ = fill("one key meets all", 20_000, List.filled_by(20_000, at => (0, at)))
 
   // Each step joins a new pair to the end of a long chain, which mustn't be followed.

@@ -1,7 +1,11 @@
 # Notes
 
 ## Open questions
-None.
+The spec doesn't settle these. The first three have examples at the end of pairslots.tests.
+1. Should a slot that was emptied stay empty? Today it stays open (rule 7), so emptying a second slot can fill the first again, even with one pair in three slots. A caller can't count on freeing two periods. The alternative is a call that closes a slot, or that empties several at once.
+2. Should a table refuse an id from another table? Today Monday's id removes or pins one of Tuesday's pairs, with no warning. Two copies of one table also give out the same ids from then on. The alternative is a tag that the caller passes to `new`, and that each id carries. That wouldn't tell copies apart.
+3. Should pins be worked around harder? Today only one chain is swapped (rule 8), so `add` can refuse where two other moves would make room, and `empty_slot` can refuse where another order would work. The alternative is a wider search, which could take very long.
+4. Will one key ever have 100,000 pairs? `add` looks for the lowest common slot from slot 0, so giving one key 20,000 pairs takes a second, and 200,000 takes two minutes. `add_at` has no such cost. The alternative is to keep each key's lowest free slot, which helps unless two keys fill the low slots between them.
 
 ## Rules that must always hold
 1. Nobody is in two places at once: no key appears twice in one slot, and both sides see the same pairs.

@@ -267,3 +267,41 @@ test "a frame with thousands of slots is filled sender by sender" {
 
   expect frame.size() == ports * ports * share
 }
+
+// The rest are the examples for the open questions in NOTES.md. They record what happens today.
+
+test "emptying a second slot can fill the first again" {
+  var table = table_of(3, [(1, 9, 0)])
+  expect table.empty_slot(0) == [moved(0, 0, 1)]
+  expect table.empty_slot(1) == [moved(0, 1, 0)]
+}
+
+test "an id from another table names whichever pair has its number" {
+  var monday = table_of(1, [])
+  var tuesday = table_of(1, [(2, 8, 0)])
+  expect tuesday.remove(monday.add(1, 9).id)?.left == 2
+}
+
+test "pins can refuse a pair that two moves would make room for" {
+  var table = table_of(3, no_short_chain)
+  for number in [1, 5] { table.pin(id_of(number)) }
+  expect table.add(1, 0) fails NoRoom.chains_are_pinned
+
+  for number in [0, 4] { _ = table.remove(id_of(number)) }
+  for (left, right, slot) in [(1, 3, 0), (2, 3, 2), (1, 0, 1)] {
+    _ = table.add_at(left, right, slot)
+  }
+}
+
+test "pins can keep a slot full that another order would empty" {
+  others: List<(Int, Int, Int)> = [(1, 2, 2), (3, 3, 0), (0, 3, 1), (0, 0, 2)]
+  var table = table_of(4, others + [(1, 0, 3), (0, 3, 3)])
+  var reordered = table_of(4, others + [(0, 3, 3), (1, 0, 3)])
+  for number in [0, 1] {
+    table.pin(id_of(number))
+    reordered.pin(id_of(number))
+  }
+
+  expect table.empty_slot(3) fails NotEmptied.stuck(id_of(5), :chains_are_pinned)
+  expect reordered.empty_slot(3) == [moved(3, 2, 0), moved(4, 3, 2), moved(5, 3, 1)]
+}

@@ -38,7 +38,7 @@ Bo and 7B moved from 1 to 0
 demo/main.stet builds a small timetable, and frees a period. Build it with `stet build demo/main.stet -o tmp/demo`.
 
 ## Calls
-A key can be anything that a Map's key can, if it owns its data and can be copied. The same two keys may be paired several times, so each pair has a `PairId`, which it keeps when it moves. Use an id only with the table that gave it out.
+A key can be anything that a Map's key can, if it owns its data and can be copied. The same two keys may be paired several times, so each pair has a `PairId`, which it keeps when it moves. Use an id only with the table that gave it out, since in another table it may name some other pair. Once a table is copied, the two give out the same new ids.
 
 | Call | What it does | It fails with |
 |-|-|-|
@@ -46,7 +46,7 @@ A key can be anything that a Map's key can, if it owns its data and can be copie
 | `add_at(left, right, slot)` | Uses that slot, moves nothing, and returns the id. | `no_such_slot`, `left_is_busy(id)`, `right_is_busy(id)` |
 | `remove(id)` | Takes the pair out and returns it, if it's there. | |
 | `pin(id)`, `unpin(id)` | Says whether the pair has to stay in its slot. | `NoSuchPair` |
-| `empty_slot(slot)` | Moves every pair out of the slot, oldest first, or none. Returns the moves. The slot stays open. | `no_such_slot`, `pinned(id)`, `stuck(id, reason)` |
+| `empty_slot(slot)` | Moves every pair out of the slot, oldest first, or none. Returns the moves. The slot stays open, so emptying another may fill it again. | `no_such_slot`, `pinned(id)`, `stuck(id, reason)` |
 | `right_of(left, slot)`, `left_of(right, slot)` | Returns a key's partner in a slot, if it has one. | |
 | `id_by_left(left, slot)`, `id_by_right(right, slot)` | Returns that pair's id. | |
 | `get(id)` | Returns the pair's `left`, `right`, `slot` and `is_pinned`, if it's there. | |
@@ -61,11 +61,11 @@ A `Move` has an `id`, a `from` and a `to`. The moves of one call happen at once,
 A chain is usable if it has no pinned pair.
 
 **Every call**
-- No key is in one slot twice, and a lookup from either side finds the same pairs.
+- No key is in one slot twice, and a lookup from either side finds just the pairs that are there.
 - A pinned pair never moves. No pair is lost or changes partners, whatever is done to the others.
 - The moves that are returned are exactly the pairs that changed slots, each with its old slot and its new one.
 - A call that's refused leaves every pair as it was, and adds none. It gives the reason that NOTES.md and the table above call for.
-- No id is given out twice. `ids` and `ids_in` list each of their pairs once, oldest first.
+- A table gives out no id twice. `ids` and `ids_in` list each of their pairs once, oldest first.
 - `add` and `empty_slot` always finish, and don't panic, unless memory or a table's 2^63 ids run out.
 
 **Adding a pair**
@@ -84,21 +84,22 @@ A chain is usable if it has no pinned pair.
 
 ## What's only tested
 - That terms.stet means by a chain what the spec does. tests/model.tests works out the slot, the moves or the refusal of each call on a plain list, which finds chains by flood fill, and the package has to agree.
-- That `add` doesn't follow a long chain when a short one will do, and that a key's index is freed with its last pair. The other costs below are only measured.
+- That `add` doesn't follow a long chain when a short one will do, that it stays quick when a few keys have thousands of free slots, and that a key's index is freed with its last pair. The other costs below are only measured.
 - The order in which `empty_slot` lists its moves, and the words of some of the failures, by examples.
 
 ## Speed
 Memory grows with the pairs, and not with the number of slots. Lookups, `add_at`, `remove` and pins take constant time on average. `ids`, `ids_in` and `empty_slot` look at every pair.
 
-`add` takes time in proportion to the pairs that its two keys have. If it needs a chain, it has two to try for each combination of their free slots, and follows none much further than the shortest usable one goes. Chains get long as a table fills up, so a spare slot helps.
+`add` takes time in proportion to the pairs that its two keys have. If it needs a chain, there are two for each combination of their free slots. It follows them together for as long as they meet the same keys, and none much further than the shortest usable one goes. So it's slowest when there are very many chains, all long and all different. Chains get long as a table fills up, so a spare slot helps.
 
 These times are from bench/main.stet, with Int keys, over several runs on a noisy machine. It peaks at about 300 MB.
 
 | Work | Time |
 |-|-|
-| Adding a million random pairs that fill every key's 40 slots | 12 to 14 s |
+| Adding a million random pairs that fill every key's 40 slots | 12 to 20 s |
 | The same pairs with 41 slots | 2 to 3 s |
-| Emptying the busiest of those 41 slots | 10 to 15 s |
-| Adding a million random pairs that fill every key's 1,000 slots | 5 to 10 s |
-| Pairing one key with 20,000 others | about 1 s |
-| One refusal, after trying two million pinned chains | under 0.1 s |
+| Emptying the busiest of those 41 slots | 13 to 22 s |
+| Adding a million random pairs that fill every key's 1,000 slots | 14 to 18 s |
+| Five senders that each reach five receivers 2,000 times, in order, in 10,000 slots | about 3 s |
+| Pairing one key with 20,000 others. Twice as many take four times as long | about 1 s |
+| One refusal, with two million pinned chains | under 0.1 s |

@@ -59,6 +59,11 @@ pub fn Seats.free_slots(self, key: K, end: Size) -> List<Int> {
   free
 }
 
+// The slots that a key has taken, in no particular order.
+pub fn Seats.taken_slots(self, key: K) -> List<Int> {
+  if @row(key) is some(taken) { taken.keys() } else { [] }
+}
+
 // A name that's given `@rows.get(key)` itself holds a copy of the row.
 fn Seats.row(self, key: K) -> read Map<Int, V>? {
   from self

@@ -1,0 +1,64 @@
+// Who is kept out of which slots. A mark bans one key from a slot, and closing it bans everyone.
+
+import ./seats { Seats }
+
+pub type Who<Left, Right> = left(Left) | right(Right) | everyone
+
+// Each ban stands by itself, so reopening a slot lifts no key's mark there.
+pub type Bans<Left: Key + Copy + Owned, Right: Key + Copy + Owned> {
+  lefts: Seats<Left, ()>,
+  rights: Seats<Right, ()>,
+  closed: Set<Int>,
+}
+
+pub fn Bans.new() -> Bans<Left, Right> {
+  Bans { lefts: Seats.new(), rights: Seats.new(), closed: Set() }
+}
+
+// These three borrow a key, where making a Who would copy it.
+pub fn Bans.is_left_away(self, left: Left, slot: Int) -> Bool { @lefts.get(left, slot) is not none }
+
+pub fn Bans.is_right_away(self, right: Right, slot: Int) -> Bool {
+  @rights.get(right, slot) is not none
+}
+
+pub fn Bans.is_closed(self, slot: Int) -> Bool { @closed.has(slot) }
+
+pub fn Bans.has(self, who: Who<Left, Right>, slot: Int) -> Bool {
+  match who {
+    :left(left) => @is_left_away(left, slot)
+    :right(right) => @is_right_away(right, slot)
+    :everyone => @is_closed(slot)
+  }
+}
+
+// Lowest first.
+pub fn Bans.slots(self, who: Who<Left, Right>) -> List<Int> {
+  slots = match who {
+    :left(left) => @lefts.taken_slots(left)
+    :right(right) => @rights.taken_slots(right)
+    :everyone => @closed.keys()
+  }
+
+  slots.sorted()
+}
+
+pub fn Bans.add(edit self, who: Who<Left, Right>, slots: [Int]) {
+  for slot in slots {
+    match who {
+      :left(left) => @lefts.put(left, slot, ())
+      :right(right) => @rights.put(right, slot, ())
+      :everyone => @closed.add(slot)
+    }
+  }
+}
+
+pub fn Bans.lift(edit self, who: Who<Left, Right>, slots: [Int]) {
+  for slot in slots {
+    match who {
+      :left(left) => @lefts.clear(left, slot)
+      :right(right) => @rights.clear(right, slot)
+      :everyone => @closed.swap_remove(slot)
+    }
+  }
+}

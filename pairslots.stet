@@ -4,9 +4,10 @@ pub module
 
 must only panic explicitly
 
+import ./bans { Bans, Who }
 import ./seats { Seats }
 
-part journeys, moving, room, search, terms
+part banning, journeys, moving, room, search, terms
 part proofs/chains, proofs/bundles, proofs/shortest, proofs/one_answer
 part proofs/emptying, proofs/free_slots
 
@@ -34,27 +35,28 @@ pub type NoRoom = left_is_full | right_is_full | chains_are_pinned
 pub NoRoom is Shown {
   fn text(self) -> Text {
     match self {
-      :left_is_full => "the left key has a pair in every slot"
-      :right_is_full => "the right key has a pair in every slot"
+      :left_is_full => "the left key has no free slot"
+      :right_is_full => "the right key has no free slot"
       :chains_are_pinned => "every chain that would make room has a pinned pair in it"
     }
   }
 }
 
 // Why a pair can't go in the slot that was asked for.
-pub type Clash = no_such_slot | left_is_busy(PairId) | right_is_busy(PairId)
+pub type Clash = no_such_slot | slot_is_closed | left_is_busy(PairId) | right_is_busy(PairId)
 
 pub Clash is Shown {
   fn text(self) -> Text {
     match self {
       :no_such_slot => "there is no such slot"
+      :slot_is_closed => "that slot is closed"
       :left_is_busy(_) => "the left key already has a pair in that slot"
       :right_is_busy(_) => "the right key already has a pair in that slot"
     }
   }
 }
 
-// Why a slot couldn't be emptied, with the pair that couldn't leave it.
+// Why a slot couldn't be emptied or closed, with the pair that couldn't leave it.
 pub type NotEmptied = no_such_slot | pinned(PairId) | stuck(PairId, NoRoom)
 
 pub NotEmptied is Shown {
@@ -74,6 +76,12 @@ pub NoSuchPair is Shown {
   fn text(self) -> Text { "there is no such pair" }
 }
 
+pub data NoSuchSlot {}
+
+pub NoSuchSlot is Shown {
+  fn text(self) -> Text { "there is no such slot" }
+}
+
 // The slots are numbered from 0 to slot_count - 1. Left keys and right keys are separate, even if
 // they're of one type and are equal.
 pub type PairSlots<Left: Key + Copy + Owned, Right: Key + Copy + Owned> {
@@ -81,6 +89,7 @@ pub type PairSlots<Left: Key + Copy + Owned, Right: Key + Copy + Owned> {
   pairs: Map<PairId, Pair<Left, Right>>,
   lefts: Seats<Left, PairId>,
   rights: Seats<Right, PairId>,
+  bans: Bans<Left, Right>,
   next_number: Int,
 }
   // Each pair is found from both of its keys. A seat holds one id, so no two pairs can share one.
@@ -110,7 +119,14 @@ pub fn PairSlots.new(slot_count: Size) -> PairSlots<Left, Right> {
   claim result.slot_count == slot_count
   claim every id: PairId { result.get(id) is none }
 
-  PairSlots { slot_count, pairs: Map(), lefts: Seats.new(), rights: Seats.new(), next_number: 0 }
+  PairSlots {
+    slot_count,
+    pairs: Map(),
+    lefts: Seats.new(),
+    rights: Seats.new(),
+    bans: Bans.new(),
+    next_number: 0,
+  }
 }
 
 // The number of pairs.
@@ -235,6 +251,7 @@ pub fn PairSlots.add_at(edit self, take left: Left, take right: Right, slot: Int
   }
 
   if not 0 <= slot < @slot_count { fail :no_such_slot }
+  if @bans.is_closed(slot) { fail :slot_is_closed }
   if @id_by_left(left, slot) is some(id) { fail :left_is_busy(id) }
   if @id_by_right(right, slot) is some(id) { fail :right_is_busy(id) }
   @insert(Pair { left, right, slot })
@@ -270,7 +287,7 @@ pub fn PairSlots.unpin(edit self, id: PairId) fails NoSuchPair {
 }
 
 // Moves all the pairs out of a slot, oldest first, by finding room for each as `add` would. It
-// returns one move for each pair that ends up in another slot. The slot stays open for later pairs.
+// returns one move for each pair that ends up in another slot. It doesn't close the slot.
 pub fn PairSlots.empty_slot(edit self, slot: Int) -> List<Move> fails NotEmptied {
   claim terminates
   claim never panics
@@ -331,3 +348,16 @@ pub fn PairSlots.empty_slot(edit self, slot: Int) -> List<Move> fails NotEmptied
 
   journeys.net_moves()
 }
+
+// Keeps every pair out of these slots until they're reopened. The pairs that are in them are all
+// taken out, and put back oldest first where `add` would put them. It returns one move for each
+// pair that ends up in another slot.
+pub fn PairSlots.close_slots(edit self, slots: [Int]) -> List<Move> fails NotEmptied {
+  @ban(:everyone, slots)
+}
+
+// Nothing moves, and a key that's away in one of these slots stays away.
+pub fn PairSlots.reopen_slots(edit self, slots: [Int]) fails NoSuchSlot { @lift(:everyone, slots) }
+
+// Lowest first.
+pub fn PairSlots.closed_slots(self) -> List<Int> { @bans.slots(:everyone) }

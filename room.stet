@@ -27,13 +27,12 @@ fn PairSlots.find_room(self, left: Left, right: Right) -> Room fails NoRoom {
   claim fails NoRoom.right_is_full == (@left_has_room(left) and not @right_has_room(right))
   claim if fails NoRoom.chains_are_pinned { not @has_no_pins() }
 
-  if @lefts.first_free_with(left, @rights, right, @slot_count) is some(slot) {
-    return Room { slot, moves: [] }
-  }
+  common = @lefts.first_free_with(left, @rights, right, @slot_count, slot => @bans.is_closed(slot))
+  if common is some(slot) { return Room { slot, moves: [] } }
 
-  // Every slot is taken on one side or the other, so there are no more slots to list than pairs.
-  left_slots = @lefts.free_slots(left, @slot_count)
-  right_slots = @rights.free_slots(right, @slot_count)
+  // No slot is free for both, so there are no more slots to look at than pairs and bans.
+  left_slots = @lefts.free_slots(left, @slot_count, slot => @bans.is_closed(slot))
+  right_slots = @rights.free_slots(right, @slot_count, slot => @bans.is_closed(slot))
   if left_slots.is_empty() { fail :left_is_full }
   if right_slots.is_empty() { fail :right_is_full }
 

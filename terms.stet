@@ -11,6 +11,7 @@ pub spec fn PairSlots.is_open(self, left: Left, right: Right, slot: Int) -> Bool
 pub spec fn PairSlots.has_clash(self, left: Left, right: Right, slot: Int, clash: Clash) -> Bool {
   match clash {
     :no_such_slot => not 0 <= slot < @slot_count
+    :slot_is_closed => @bans.is_closed(slot)
     :left_is_busy(id) => @id_by_left(left, slot) == id
     :right_is_busy(id) => @id_by_left(left, slot) is none and @id_by_right(right, slot) == id
   }

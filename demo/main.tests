@@ -17,13 +17,13 @@ test "the demo reshuffles, refuses and frees a period" {
     Ann meets 7C at 10:00
       Bo and 7C move from 10:00 to 9:00
       Bo and 7B move from 9:00 to 10:00
-    Ann can't meet 7B: the left key has a pair in every slot
+    Ann can't meet 7B: the left key has no free slot
           9:00  10:00  11:00
     Ann     7A     7C     7C
     Bo      7C     7B      -
     Cy       -     7A      -
     9:00 can't be freed: a pair is pinned in that slot
-    11:00 can't be freed: a pair has nowhere else to go: the left key has a pair in every slot
+    11:00 can't be freed: a pair has nowhere else to go: the left key has no free slot
     Ann no longer meets 7C at 10:00
     11:00 is freed
       Ann and 7C move from 11:00 to 10:00

@@ -1,11 +1,26 @@
 // Runs the package beside a plain list of pairs, which works out each answer from the rules in
 // NOTES.md. The model knows nothing of walks or indexes: a chain is whatever a flood fill reaches.
-import pairslots { Move, NoRoom, NotEmptied, Pair, PairId, PairSlots }
+import pairslots { Move, NoRoom, NoSuchSlot, NotEmptied, Pair, PairId, PairSlots }
 import random
 
 data Row { id: PairId, left: Int, right: Int, slot: Int, is_pinned: Bool = false }
 
-type Model { slot_count: Int, rows: List<Row> = [] }
+// Whom a mark or a closed slot keeps out.
+type Whom = everyone
+
+fn Whom.covers(self, _row: Row) -> Bool {
+  match self {
+    :everyone => true
+  }
+}
+
+type Model { slot_count: Int, rows: List<Row> = [], bans: Set<(Whom, Int)> = Set() }
+
+fn Model.slots(self) -> List<Int> { List.filled_by(@slot_count, slot => slot) }
+
+fn Model.banned_slots(self, whom: Whom) -> List<Int> {
+  @slots().filter(slot => @bans.has((whom, slot)))
+}
 
 fn Model.left_row(self, left: Int, slot: Int) -> Row? {
   try @rows.first_where(row => row.left == left and row.slot == slot)
@@ -15,13 +30,26 @@ fn Model.right_row(self, right: Int, slot: Int) -> Row? {
   try @rows.first_where(row => row.right == right and row.slot == slot)
 }
 
+fn Model.is_left_free(self, left: Int, slot: Int) -> Bool {
+  @left_row(left, slot) is none and not @bans.has((:everyone, slot))
+}
+
+fn Model.is_right_free(self, right: Int, slot: Int) -> Bool {
+  @right_row(right, slot) is none and not @bans.has((:everyone, slot))
+}
+
 fn Model.is_open(self, left: Int, right: Int, slot: Int) -> Bool {
-  0 <= slot < @slot_count and @left_row(left, slot) is none and @right_row(right, slot) is none
+  0 <= slot < @slot_count and @is_left_free(left, slot) and @is_right_free(right, slot)
+}
+
+// Whether a row is in a closed slot, or where one of its keys is away.
+fn Model.breaks_a_ban(self) -> Bool {
+  @bans.any(((whom, slot)) => @rows.any(row => row.slot == slot and whom.covers(row)))
 }
 
 fn Model.full_side(self, left: Int, right: Int) -> NoRoom? {
-  if @rows.count(row => row.left == left) == @slot_count { return :left_is_full }
-  if @rows.count(row => row.right == right) == @slot_count { return :right_is_full }
+  if not @slots().any(slot => @is_left_free(left, slot)) { return :left_is_full }
+  if not @slots().any(slot => @is_right_free(right, slot)) { return :right_is_full }
   none
 }
 
@@ -41,7 +69,7 @@ fn Model.flood(self, start: Row, a: Int, b: Int) -> List<Row> {
 
 // Tries every swap that starts at one of the two keys, and sees which of them leave a slot open.
 fn Model.fewest_moves(self, left: Int, right: Int) -> Int? {
-  slots = List.filled_by(@slot_count, slot => slot)
+  slots = @slots()
   if slots.any(slot => @is_open(left, right, slot)) { return 0 }
   var sizes = List<Int>()
   for start in @rows.filter(row => row.left == left or row.right == right) {
@@ -50,6 +78,7 @@ fn Model.fewest_moves(self, left: Int, right: Int) -> Int? {
       if chain.any(row => row.is_pinned) { continue }
       var swapped = self
       swapped.make(swapping(chain, start.slot, other))
+      if swapped.breaks_a_ban() { continue }
       if slots.any(slot => swapped.is_open(left, right, slot)) { sizes.push(chain.size) }
     }
   }
@@ -65,10 +94,7 @@ fn Model.shortest_chains(self, left: Int, right: Int) -> List<Plan> {
   var plans = List<Plan>()
   for left_free in 0..@slot_count {
     for right_free in 0..@slot_count {
-      if @left_row(left, left_free) is not none or @right_row(right, right_free) is not none {
-        continue
-      }
-
+      if not @is_left_free(left, left_free) or not @is_right_free(right, right_free) { continue }
       for in_the_way in [@right_row(right, left_free), @left_row(left, right_free)] {
         start = in_the_way else panic("a slot is free for both keys")
         chain = @flood(start, left_free, right_free)
@@ -117,6 +143,26 @@ fn Model.rounds_to_empty(self, slot: Int) -> List<List<Move>> fails NotEmptied {
   rounds
 }
 
+// The ticket's four steps, on a copy. The rows stay oldest first.
+fn Model.with_ban(self, whom: Whom, slots: [Int]) -> Model fails NotEmptied {
+  if slots.any(slot => not @slots().has(slot)) { fail :no_such_slot }
+  leaving = @rows.filter(row => whom.covers(row) and slots.has(row.slot))
+  if leaving.first_where(row => row.is_pinned) is some(row) { fail :pinned(row.id) }
+
+  var model = self
+  for slot in slots { model.bans.add((whom, slot)) }
+  model.rows.retain(row => not leaving.has(row))
+  for row in leaving {
+    plans = model.plans(row.left, row.right)
+    plan = plans.first() else fail :stuck(row.id, model.refusal(row.left, row.right))
+    model.make(plan.moves)
+    model.rows.push(Row { ..row, slot: plan.slot })
+  }
+
+  model.rows.sort_by(row => @rows.find_where(was => was.id == row.id) else panic("it's new"))
+  model
+}
+
 fn Model.moves_since(self, before: Model) -> List<Move> {
   moves = List.filled_by(@rows.size, at => {
     Move { id: @rows[at].id, from: before.rows[at].slot, to: @rows[at].slot }
@@ -151,6 +197,8 @@ type Run {
   pinned_empties: Int = 0,
   longest_exit_among_pins: Int = 0,
   came_back: Int = 0,
+  bans_with_chains: Int = 0,
+  bans_undone: Int = 0,
 }
 
 fn Run.new(slot_count: Size, key_count: Int) -> Run {
@@ -181,8 +229,10 @@ fn Run.add(edit self, left: Int, right: Int) {
 
 fn Run.add_at(edit self, left: Int, right: Int, slot: Int) {
   id = @table.add_at(left, right, slot) catch clash {
+    expect (clash is :slot_is_closed) == @model.bans.has((:everyone, slot))
     match clash {
       :no_such_slot => expect not 0 <= slot < @model.slot_count
+      :slot_is_closed => {}
       :left_is_busy(busy) => expect @model.left_row(left, slot)?.id == busy
       :right_is_busy(busy) => {
         expect @model.right_row(right, slot)?.id == busy and @model.left_row(left, slot) is none
@@ -228,6 +278,43 @@ fn Run.empty_slot(edit self, slot: Int) {
   }
 }
 
+fn ban(edit table: PairSlots<Int, Int>, whom: Whom, slots: [Int]) -> List<Move> {
+  match whom {
+    :everyone => table.close_slots(slots)
+  }
+}
+
+fn lift(edit table: PairSlots<Int, Int>, whom: Whom, slots: [Int]) {
+  match whom {
+    :everyone => table.reopen_slots(slots)
+  }
+}
+
+fn Run.ban(edit self, whom: Whom, slots: [Int]) {
+  leaving = @model.rows.filter(row => whom.covers(row) and slots.has(row.slot))
+  expected = @model.with_ban(whom, slots) catch reason {
+    expect ban(edit @table, whom, slots) fails reason
+    if reason is :stuck(id, _) and id != leaving[0].id { @bans_undone += 1 }
+    return
+  }
+
+  moves = ban(edit @table, whom, slots)
+  expect are_the_same(moves, expected.moves_since(@model))
+  @model.make(moves)
+  @model.bans = expected.bans
+  if moves.size > leaving.size { @bans_with_chains += 1 }
+}
+
+fn Run.lift(edit self, whom: Whom, slots: [Int]) {
+  if slots.any(slot => not @model.slots().has(slot)) {
+    expect lift(edit @table, whom, slots) fails NoSuchSlot {}
+    return
+  }
+
+  lift(edit @table, whom, slots)
+  for slot in slots { @model.bans.swap_remove((whom, slot)) }
+}
+
 fn Run.remove(edit self, pick: Int) {
   if @model.rows.is_empty() { return }
   row = @model.rows.remove(pick % @model.rows.size)
@@ -251,6 +338,7 @@ fn Run.compare(self) {
   expect rows.all(row => 0 <= row.slot < @model.slot_count and @table.get(row.id) == row.pair())
   expect Set.of(rows.map(row => (row.left, row.slot))).size == rows.size
   expect Set.of(rows.map(row => (row.right, row.slot))).size == rows.size
+  expect not @model.breaks_a_ban() and @table.closed_slots() == @model.banned_slots(:everyone)
   for slot in -1..=@model.slot_count {
     expect @table.ids_in(slot) == rows.filter(row => row.slot == slot).map(row => row.id)
     for key in 0..@key_count {
@@ -266,15 +354,37 @@ type Few = Int where 0 <= it < 5
 type AnySlot = Int where -1 <= it <= 4
 type Step = add(Few, Few) | add_at(Few, Few, AnySlot) | remove(u8) | toggle_pin(u8) | empty(AnySlot)
 
+fn Run.step(edit self, step: Step) {
+  match step {
+    :add(left, right) => @add(left, right)
+    :add_at(left, right, slot) => @add_at(left, right, slot)
+    :remove(pick) => @remove(pick)
+    :toggle_pin(pick) => @toggle_pin(pick)
+    :empty(slot) => @empty_slot(slot)
+  }
+}
+
 test "any calls agree with the model" (slot_count: Few, steps: List<Step>) {
   var run = Run.new(slot_count, 5)
   for step in steps {
+    run.step(step)
+    run.compare()
+  }
+}
+
+type FewSlots = List<AnySlot> where it.size <= 3
+type BanStep = plain(Step) | ban(Whom, FewSlots) | lift(Whom, FewSlots)
+
+test "any calls agree with the model, with marks and closing" (
+  slot_count: Few,
+  steps: List<BanStep>,
+) {
+  var run = Run.new(slot_count + 1, 5)
+  for step in steps {
     match step {
-      :add(left, right) => run.add(left, right)
-      :add_at(left, right, slot) => run.add_at(left, right, slot)
-      :remove(pick) => run.remove(pick)
-      :toggle_pin(pick) => run.toggle_pin(pick)
-      :empty(slot) => run.empty_slot(slot)
+      :plain(plain) => run.step(plain)
+      :ban(whom, slots) => run.ban(whom, slots)
+      :lift(whom, slots) => run.lift(whom, slots)
     }
 
     run.compare()
@@ -379,4 +489,33 @@ test "a few keys with many free slots agree with the model" (seed: u32) {
   for _ in 0..rng.below(12) { run.toggle_pin(rng.below(1000)) }
   for _ in 0..4 { run.add(0, 0) }
   run.compare()
+}
+
+test "closing slots succeeds exactly when no key has more pairs than there'd be open slots" {
+  (slot_count, key_count) = each((3, 12), (5, 8), (7, 5))
+  var rng = random.new(2027), closed = 0, undone = 0
+  for _ in 0..60 {
+    var run = tight_run(slot_count, key_count, 0, edit rng)
+    for _ in 0..rng.below(slot_count * key_count / 2) { run.remove(rng.below(1000)) }
+    for _ in 0..3 {
+      slots = List.filled_by(1 + rng.below(2), _ => rng.below(slot_count))
+      wanted = Set.of(run.table.closed_slots() + slots).keys().sorted()
+      rows = copy run.model.rows
+      fits = rows.all(row => {
+        max(
+          rows.count(other => other.left == row.left),
+          rows.count(other => other.right == row.right),
+        ) <= slot_count - wanted.size
+      })
+
+      run.ban(:everyone, slots)
+      run.compare()
+      expect (run.table.closed_slots() == wanted) == fits
+    }
+
+    closed += run.bans_with_chains
+    undone += run.bans_undone
+  }
+
+  expect closed > 0 and undone > 0
 }

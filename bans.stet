@@ -15,7 +15,7 @@ pub fn Bans.new() -> Bans<Left, Right> {
   Bans { lefts: Seats.new(), rights: Seats.new(), closed: Set() }
 }
 
-// These three borrow a key, where making a Who would copy it.
+// These borrow a key, where making a Who would copy it.
 pub fn Bans.is_left_away(self, left: Left, slot: Int) -> Bool { @lefts.get(left, slot) is not none }
 
 pub fn Bans.is_right_away(self, right: Right, slot: Int) -> Bool {
@@ -23,6 +23,16 @@ pub fn Bans.is_right_away(self, right: Right, slot: Int) -> Bool {
 }
 
 pub fn Bans.is_closed(self, slot: Int) -> Bool { @closed.has(slot) }
+
+pub fn Bans.keeps_out_left(self, left: Left, slot: Int) -> Bool {
+  @is_closed(slot) or @is_left_away(left, slot)
+}
+
+pub fn Bans.keeps_out_right(self, right: Right, slot: Int) -> Bool {
+  @is_closed(slot) or @is_right_away(right, slot)
+}
+
+pub fn Bans.is_nobody_away(self) -> Bool { @lefts.is_empty() and @rights.is_empty() }
 
 pub fn Bans.has(self, who: Who<Left, Right>, slot: Int) -> Bool {
   match who {

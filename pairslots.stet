@@ -30,7 +30,7 @@ pub data Move { id: PairId, from: Int, to: Int }
 pub data Added { id: PairId, slot: Int, moves: List<Move> }
 
 // Why no slot could be found for a pair.
-pub type NoRoom = left_is_full | right_is_full | chains_are_pinned
+pub type NoRoom = left_is_full | right_is_full | chains_are_pinned | keys_are_away
 
 pub NoRoom is Shown {
   fn text(self) -> Text {
@@ -38,12 +38,19 @@ pub NoRoom is Shown {
       :left_is_full => "the left key has no free slot"
       :right_is_full => "the right key has no free slot"
       :chains_are_pinned => "every chain that would make room has a pinned pair in it"
+      :keys_are_away => "no chain can make room, because keys are away"
     }
   }
 }
 
 // Why a pair can't go in the slot that was asked for.
-pub type Clash = no_such_slot | slot_is_closed | left_is_busy(PairId) | right_is_busy(PairId)
+pub type Clash =
+  | no_such_slot
+  | slot_is_closed
+  | left_is_busy(PairId)
+  | left_is_away
+  | right_is_busy(PairId)
+  | right_is_away
 
 pub Clash is Shown {
   fn text(self) -> Text {
@@ -51,12 +58,15 @@ pub Clash is Shown {
       :no_such_slot => "there is no such slot"
       :slot_is_closed => "that slot is closed"
       :left_is_busy(_) => "the left key already has a pair in that slot"
+      :left_is_away => "the left key is away in that slot"
       :right_is_busy(_) => "the right key already has a pair in that slot"
+      :right_is_away => "the right key is away in that slot"
     }
   }
 }
 
-// Why a slot couldn't be emptied or closed, with the pair that couldn't leave it.
+// Why a slot couldn't be emptied or closed, or a key marked away in it, with the pair that couldn't
+// leave it.
 pub type NotEmptied = no_such_slot | pinned(PairId) | stuck(PairId, NoRoom)
 
 pub NotEmptied is Shown {
@@ -200,7 +210,8 @@ pub fn PairSlots.left_of(self, right: Right, slot: Int) -> read Left? {
 }
 
 // Adds a pair in the lowest slot that's free for both keys. If there's none, it makes one by
-// swapping two slots along the shortest chain of unpinned pairs that will do.
+// swapping two slots along the shortest chain that moves no pinned pair, and puts none where one of
+// its keys is away.
 pub fn PairSlots.add(edit self, take left: Left, take right: Right) -> Added fails NoRoom {
   claim terminates
   claim never panics except [ids_have_run_out]
@@ -253,7 +264,9 @@ pub fn PairSlots.add_at(edit self, take left: Left, take right: Right, slot: Int
   if not 0 <= slot < @slot_count { fail :no_such_slot }
   if @bans.is_closed(slot) { fail :slot_is_closed }
   if @id_by_left(left, slot) is some(id) { fail :left_is_busy(id) }
+  if @bans.is_left_away(left, slot) { fail :left_is_away }
   if @id_by_right(right, slot) is some(id) { fail :right_is_busy(id) }
+  if @bans.is_right_away(right, slot) { fail :right_is_away }
   @insert(Pair { left, right, slot })
 }
 
@@ -361,3 +374,30 @@ pub fn PairSlots.reopen_slots(edit self, slots: [Int]) fails NoSuchSlot { @lift(
 
 // Lowest first.
 pub fn PairSlots.closed_slots(self) -> List<Int> { @bans.slots(:everyone) }
+
+// Keeps a left key out of these slots until the marks are lifted, whether or not it has any pairs.
+// Those that it has there are moved, and reported, as `close_slots` does it.
+pub fn PairSlots.mark_left_away(edit self, left: Left, slots: [Int]) -> List<Move>
+    fails NotEmptied {
+  @ban(:left(left), slots)
+}
+
+pub fn PairSlots.mark_right_away(edit self, right: Right, slots: [Int]) -> List<Move>
+    fails NotEmptied {
+  @ban(:right(right), slots)
+}
+
+// Nothing moves, and a slot that's closed stays closed.
+pub fn PairSlots.lift_left_marks(edit self, left: Left, slots: [Int]) fails NoSuchSlot {
+  @lift(:left(left), slots)
+}
+
+pub fn PairSlots.lift_right_marks(edit self, right: Right, slots: [Int]) fails NoSuchSlot {
+  @lift(:right(right), slots)
+}
+
+// The slots where a left key is away, lowest first.
+pub fn PairSlots.left_marks(self, left: Left) -> List<Int> { @bans.slots(:left(left)) }
+
+// The slots where a right key is away, lowest first.
+pub fn PairSlots.right_marks(self, right: Right) -> List<Int> { @bans.slots(:right(right)) }

@@ -4,6 +4,8 @@
 // pair in A could move to B, if its other key's pair in B moved to A, and so on. Those pairs are a
 // chain. It only ever enters a left key by slot A, so it can't reach the one that has A free, and
 // once it's swapped, A is free for both. The same goes for B and a chain from the left key.
+//
+// A key that's away in a slot stops a chain just as a pinned pair there would.
 
 part of pairslots
 
@@ -27,28 +29,51 @@ fn PairSlots.find_room(self, left: Left, right: Right) -> Room fails NoRoom {
   claim fails NoRoom.right_is_full == (@left_has_room(left) and not @right_has_room(right))
   claim if fails NoRoom.chains_are_pinned { not @has_no_pins() }
 
-  common = @lefts.first_free_with(left, @rights, right, @slot_count, slot => @bans.is_closed(slot))
+  common = @lefts.first_free_with(left, @rights, right, @slot_count, slot => {
+    @bans.keeps_out_left(left, slot) or @bans.keeps_out_right(right, slot)
+  })
+
   if common is some(slot) { return Room { slot, moves: [] } }
 
   // No slot is free for both, so there are no more slots to look at than pairs and bans.
-  left_slots = @lefts.free_slots(left, @slot_count, slot => @bans.is_closed(slot))
-  right_slots = @rights.free_slots(right, @slot_count, slot => @bans.is_closed(slot))
+  left_slots = @lefts.free_slots(left, @slot_count, slot => @bans.keeps_out_left(left, slot))
+  right_slots = @rights.free_slots(right, @slot_count, slot => @bans.keeps_out_right(right, slot))
   if left_slots.is_empty() { fail :left_is_full }
   if right_slots.is_empty() { fail :right_is_full }
 
   starts = @first_bundles(left, right, left_slots, right_slots)
+  if @search(proof_only(left), proof_only(right), starts, :respected) is some(chain) {
+    return @room_by(left, right, chain)
+  }
 
+  // Pins are only to blame if there'd be a chain without them, as there always is if nobody's away.
+  if @bans.is_nobody_away()
+      or @search(proof_only(left), proof_only(right), starts, :ignored) is not none {
+    fail :chains_are_pinned
+  }
+
+  fail :keys_are_away
+}
+
+// The best usable chain, if there's one.
+fn PairSlots.search(
+  self,
+  left: ProofOnly<Left>,
+  right: ProofOnly<Right>,
+  starts: [Bundle<Left, Right>],
+  pins: Pins,
+) -> Chain? {
   // The limit doubles, so that no chain is followed much further than the shortest one goes.
   var limit = 1
   loop {
     decreases max(@pairs.size - limit, 0)
 
-    best = @best_chain(proof_only(left), proof_only(right), starts, limit)
+    best = @best_chain(left, right, starts, limit, pins)
     proof @search_is_complete(left, right, best, limit)
     match best {
-      :usable(chain) => return @room_by(left, right, chain)
+      :usable(chain) => return chain
       :too_long => limit *= 2
-      :pinned => fail :chains_are_pinned
+      :blocked => return none
     }
   }
 }

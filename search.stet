@@ -12,7 +12,10 @@ data Chain { length: Int, left_free: Int, right_free: Int, starts_at_left: Bool 
 Chain is Ordered
 
 // The best that has come of the chains that were followed.
-type Outcome = usable(Chain) | too_long | pinned
+type Outcome = usable(Chain) | too_long | blocked
+
+// Pins are only ignored to find out whether they're the reason for a refusal.
+pub type Pins = respected | ignored
 
 // A key of either side.
 type Tip<Left, Right> = left(Left) | right(Right)
@@ -39,7 +42,7 @@ fn PairSlots.first_bundles(
 ) -> List<Bundle<Left, Right>> {
   proved require @lists_free_slots(left, right, left_slots, right_slots)
   claim result.size > 0 and @are_bundles(left, right, result, 0)
-  claim @misses_nothing(left, right, :pinned, result, 0)
+  claim @misses_nothing(left, right, :blocked, result, 0)
 
   rights = Frozen.of(right_slots)
   higher = Frozen.of(left_slots.split_off(1))
@@ -81,17 +84,18 @@ fn PairSlots.best_chain(
   right: ProofOnly<Right>,
   starts: [Bundle<Left, Right>],
   limit: Int,
+  pins: Pins,
 ) -> Outcome {
   proved require starts.size > 0 and @are_bundles(left, right, starts, 0)
-  proved require limit >= 1 and @misses_nothing(left, right, :pinned, starts, 0)
+  proved require limit >= 1 and @misses_nothing(left, right, :blocked, starts, 0)
   claim @is_sound(left, right, result, limit) and @misses_nothing(left, right, result, [], limit)
-  claim if result is :pinned { not @has_no_pins() }
+  claim if result is :blocked { not @has_no_pins() }
 
-  var best = Outcome.pinned, waiting = copy starts
+  var best = Outcome.blocked, waiting = copy starts
   while not waiting.is_empty() {
     decreases work_left(waiting, limit)
 
-    @advance(left, right, edit best, edit waiting, limit)
+    @advance(left, right, edit best, edit waiting, limit, pins)
   }
 
   best
@@ -105,13 +109,14 @@ fn PairSlots.advance(
   edit best: Outcome,
   edit waiting: List<Bundle<Left, Right>>,
   limit: Int,
+  pins: Pins,
 ) {
   proved require waiting.size > 0 and @are_bundles(left, right, waiting, limit)
   proved require @is_sound(left, right, best, limit)
   proved require @misses_nothing(left, right, best, waiting, limit)
   claim @is_sound(left, right, best, limit) and @are_bundles(left, right, waiting, limit)
   claim @misses_nothing(left, right, best, waiting, limit)
-  claim if best is :pinned and waiting.is_empty() { not @has_no_pins() }
+  claim if best is :blocked and waiting.is_empty() { not @has_no_pins() }
   claim 0 <= work_left(waiting, limit) < work_left(old waiting, limit)
 
   bundle = waiting.remove(waiting.size - 1)
@@ -120,14 +125,14 @@ fn PairSlots.advance(
     proof @an_end_beats_its_bundle(left, right, bundle, chain)
     best = :usable(chain)
   } else if best.leaves_hope(bundle, limit) {
-    @follow(bundle, edit waiting)
+    @follow(bundle, edit waiting, pins)
     spec parts = waiting[rest.size..]
     proof @parts_are_bundles(left, right, bundle, parts)
     proof @parts_miss_nothing(left, right, bundle, best, parts, limit)
     proof less_work_is_left(old waiting, rest, parts, limit)
   } else {
     proof @nothing_is_given_up(left, right, bundle, best, limit)
-    if best is :pinned { best = :too_long }
+    if best is :blocked { best = :too_long }
   }
 }
 
@@ -145,7 +150,7 @@ fn PairSlots.first_to_end(self, bundle: Bundle<Left, Right>, best: Outcome) -> C
 
     chain = bundle.chain(slot, bundle.other_slots[0])
     if best is :usable(rival) and rival <= chain { break }
-    if @id_at(bundle.tip, slot) is none { return chain }
+    if @id_at(bundle.tip, slot) is none and not @is_away(bundle.tip, slot) { return chain }
   }
 
   none
@@ -165,23 +170,31 @@ fn Outcome.leaves_hope<Left: Owned, Right: Owned>(
 }
 
 // Takes a bundle one pair further. It splits by the key that comes next, and loses the chains that
-// end or meet a pin.
-fn PairSlots.follow(self, bundle: Bundle<Left, Right>, edit waiting: List<Bundle<Left, Right>>) {
+// end, or meet a pin or a mark.
+fn PairSlots.follow(
+  self,
+  bundle: Bundle<Left, Right>,
+  edit waiting: List<Bundle<Left, Right>>,
+  pins: Pins,
+) {
   proved require bundle.slots.is_sorted() and bundle.length < Int.max_value()
   claim waiting.size >= old waiting.size and identical(waiting[..old waiting.size], old waiting)
   claim @is_split(bundle, waiting[old waiting.size..])
 
   // In a long search, most bundles have nothing to split.
   if bundle.slots.value is [slot] {
-    if @next_tip(bundle.tip, slot) is some(tip) { waiting.push(bundle.next(tip, bundle.slots)) }
+    if @next_tip(bundle.tip, slot, pins) is some(tip) {
+      waiting.push(bundle.next(tip, bundle.slots))
+    }
+
     return
   }
 
-  waiting.append(@split(bundle))
+  waiting.append(@split(bundle, pins))
 }
 
 // The lowest slots come last, since they win ties, and so may save following the others.
-fn PairSlots.split(self, bundle: Bundle<Left, Right>) -> List<Bundle<Left, Right>> {
+fn PairSlots.split(self, bundle: Bundle<Left, Right>, pins: Pins) -> List<Bundle<Left, Right>> {
   proved require bundle.slots.is_sorted() and bundle.length < Int.max_value()
   claim @is_split(bundle, result)
 
@@ -195,12 +208,12 @@ fn PairSlots.split(self, bundle: Bundle<Left, Right>) -> List<Bundle<Left, Right
     }
 
     invariant every done in bundle.slots[..at] {
-      if @next_tip(bundle.tip, done) is some(tip) {
+      if @next_tip(bundle.tip, done, :respected) is some(tip) {
         groups.get(tip) is some(slots) and slots.has(done)
       }
     }
 
-    if @next_tip(bundle.tip, slot) is some(tip) { groups.get_or_insert(tip, []).push(slot) }
+    if @next_tip(bundle.tip, slot, pins) is some(tip) { groups.get_or_insert(tip, []).push(slot) }
   }
 
   var parts = groups.map((tip, slots) => bundle.next(tip, Frozen.of(slots)))
@@ -232,9 +245,16 @@ fn PairSlots.id_at(self, tip: Tip<Left, Right>, slot: Int) -> PairId? {
   }
 }
 
-// A key's partner in a slot, unless their pair is pinned.
-fn PairSlots.next_tip(self, tip: Tip<Left, Right>, slot: Int) -> Tip<Left, Right>? {
+fn PairSlots.is_away(self, tip: Tip<Left, Right>, slot: Int) -> Bool {
+  match tip {
+    :left(left) => @bans.is_left_away(left, slot)
+    :right(right) => @bans.is_right_away(right, slot)
+  }
+}
+
+// A key's partner in a slot, unless a pin holds their pair there.
+fn PairSlots.next_tip(self, tip: Tip<Left, Right>, slot: Int, pins: Pins) -> Tip<Left, Right>? {
   pair = @pairs[try @id_at(tip, slot)]
-  if pair.is_pinned { return none }
+  if pair.is_pinned and pins is :respected { return none }
   if tip is :left(_) { :right(pair.right) } else { :left(pair.left) }
 }

@@ -10,6 +10,8 @@ pub fn Seats.new() -> Seats<K, V> {
   Seats { rows: Map() }
 }
 
+pub fn Seats.is_empty(self) -> Bool { @rows.is_empty() }
+
 pub fn Seats.get(self, key: K, slot: Int) -> V? {
   claim never allocates
 

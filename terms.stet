@@ -13,6 +13,8 @@ pub spec fn PairSlots.has_clash(self, left: Left, right: Right, slot: Int, clash
     :no_such_slot => not 0 <= slot < @slot_count
     :slot_is_closed => @bans.is_closed(slot)
     :left_is_busy(id) => @id_by_left(left, slot) == id
+    :left_is_away => @bans.is_left_away(left, slot)
+    :right_is_away => @bans.is_right_away(right, slot)
     :right_is_busy(id) => @id_by_left(left, slot) is none and @id_by_right(right, slot) == id
   }
 }
@@ -228,6 +230,7 @@ pub spec fn PairSlots.has_no_room(self, left: Left, right: Right, reason: NoRoom
     :left_is_full => not @left_has_room(left)
     :right_is_full => @left_has_room(left) and not @right_has_room(right)
     :chains_are_pinned => @left_has_room(left) and @right_has_room(right) and not @has_no_pins()
+    :keys_are_away => @left_has_room(left) and @right_has_room(right)
   }
 }
 

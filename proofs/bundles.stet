@@ -95,7 +95,7 @@ spec fn PairSlots.is_sound(self, left: Left, right: Right, best: Outcome, limit:
   match best {
     :usable(chain) => @will_do(left, right, chain) and chain.length <= limit
     :too_long => limit < @pairs.size
-    :pinned => true
+    :blocked => true
   }
 }
 
@@ -146,7 +146,7 @@ spec fn PairSlots.is_group(
   slots: [Int],
 ) -> Bool {
   slots.size > 0 and slots.is_sorted() and every slot in slots {
-    bundle.slots.has(slot) and @next_tip(bundle.tip, slot) == tip
+    bundle.slots.has(slot) and @next_tip(bundle.tip, slot, :respected) == tip
   }
 }
 
@@ -163,7 +163,8 @@ spec fn PairSlots.is_split(
   parts: [Bundle<Left, Right>],
 ) -> Bool {
   (every next in parts { @is_part(bundle, next) }) and every slot in bundle.slots.value {
-    @next_tip(bundle.tip, slot) is none or any next in parts { next.other_slots.has(slot) }
+    @next_tip(bundle.tip, slot, :respected) is none
+      or any next in parts { next.other_slots.has(slot) }
   }
 }
 
@@ -235,7 +236,8 @@ proof fn PairSlots.ends_or_goes_on(
   claim if @id_at(bundle.tip, bundle.slots_of(chain).0) is none {
     bundle.chain(bundle.slots_of(chain).0, bundle.other_slots[0]) <= chain
   } else {
-    chain.length > bundle.length and @next_tip(bundle.tip, bundle.slots_of(chain).0) is not none
+    chain.length > bundle.length
+      and @next_tip(bundle.tip, bundle.slots_of(chain).0, :respected) is not none
   }
 
   claim bundle.slots[0] <= bundle.slots_of(chain).0
@@ -307,7 +309,7 @@ proof fn PairSlots.parts_miss_nothing(
   require @is_bundle(left, right, bundle),
     @has_no_better_end(bundle, best),
     @is_split(bundle, parts)
-  claim if best is :pinned and parts.size == 0 { not @has_no_pins() }
+  claim if best is :blocked and parts.size == 0 { not @has_no_pins() }
   claim every chain: Chain {
     if bundle.holds(chain) and @will_do(left, right, chain) and best.rules_out(chain, limit) {
       is_waiting(parts, chain)
@@ -329,7 +331,7 @@ proof fn PairSlots.nothing_is_given_up(
     bundle.is_in_order(),
     @has_no_better_end(bundle, best),
     not best.leaves_hope(bundle, limit)
-  claim if best is :pinned { limit < @pairs.size }
+  claim if best is :blocked { limit < @pairs.size }
   claim every chain: Chain {
     if bundle.holds(chain) and @will_do(left, right, chain) {
       if best is :usable(rival) { rival <= chain } else { chain.length > limit }

@@ -58,3 +58,87 @@ test "closing and reopening allow repeats, no slots, and what's already so" {
   expect table.reopen_slots([0, each(-1, last + 1)]) fails NoSuchSlot {}
   expect table.closed_slots() == [0, last]
 }
+
+test "a key with no pairs can be away, and its marks aren't pairs" {
+  var table = Table.new(3)
+  expect table.mark_left_away("Ann", [2, 0, 2]) == []
+  expect table.left_marks("Ann") == [0, 2] and table.right_marks("Ann") == []
+  expect table.size() == 0 and table.ids() == [] and table.ids_in(0) == []
+  expect table.id_by_left("Ann", 0) is none and table.right_of("Ann", 0) is none
+
+  expect table.add("Ann", "7A").slot == 1
+  expect table.add("Ann", "7B") fails NoRoom.left_is_full
+  expect table.add_at("Ann", "7B", 0) fails Clash.left_is_away
+  table.lift_left_marks("Ann", [0])
+  expect table.add("Ann", "7B").slot == 0
+}
+
+test "a chain that would put a key where it's away isn't used" {
+  var table = Table.new(2)
+  ann = table.add_at("Ann", "7A", 0)
+  bo = table.add_at("Bo", "7B", 1)
+  var unmarked = copy table
+  expect unmarked.add("Ann", "7B") is Added { slot: 1, moves, .. } and moves == [moved(bo, 1, 0)]
+
+  _ = table.mark_left_away("Bo", [0])
+  expect table.add("Ann", "7B") is Added { slot: 0, moves, .. } and moves == [moved(ann, 0, 1)]
+}
+
+test "pins are only the reason if unpinning everything would help" {
+  var table = Table.new(2)
+  ann = table.add_at("Ann", "7A", 0)
+  _ = table.add_at("Bo", "7B", 1)
+  _ = table.mark_left_away("Bo", [0])
+  _ = table.mark_right_away("7A", [1])
+  expect table.add("Ann", "7B") fails NoRoom.keys_are_away
+  table.pin(ann)
+  expect table.add("Ann", "7B") fails NoRoom.keys_are_away
+  table.lift_right_marks("7A", [1])
+  expect table.add("Ann", "7B") fails NoRoom.chains_are_pinned
+}
+
+test "a slot where a key is away can't be freed for it" {
+  var table = Table.new(2)
+  _ = table.mark_left_away("Ann", [0])
+  _ = table.mark_right_away("7A", [1])
+  expect table.add("Ann", "7A") fails NoRoom.keys_are_away
+}
+
+test "a class with a full week can trade periods, unless a pin stops it" {
+  var table = Table.new(2)
+  ann = table.add_at("Ann", "7A", 0)
+  bo = table.add_at("Bo", "7A", 1)
+  for (pinned, reason) in [
+    (bo, NotEmptied.stuck(ann, :chains_are_pinned)),
+    (ann, NotEmptied.pinned(ann)),
+  ] {
+    var refused = copy table
+    refused.pin(pinned)
+    before = refused
+    expect refused.mark_left_away("Ann", [0]) fails reason
+    expect refused.left_marks("Ann") == [] and refused == before
+  }
+
+  expect table.mark_left_away("Ann", [0]) == [moved(bo, 1, 0), moved(ann, 0, 1)]
+  expect table.id_by_right("7A", 1) == ann and table.id_by_right("7A", 0) == bo
+}
+
+test "the oldest pair is put back first, whatever slot it left" {
+  var table = Table.new(4)
+  older = table.add_at("Ann", "7A", 1)
+  newer = table.add_at("Ann", "7B", 0)
+  expect table.mark_left_away("Ann", [0, 1]) == [moved(older, 1, 2), moved(newer, 0, 3)]
+}
+
+test "a mark outlasts closing, reopening and the key's pairs" {
+  var table = Table.new(3)
+  ann = table.add_at("Ann", "7A", 0)
+  _ = table.mark_right_away("7A", [1])
+  expect table.empty_slot(0) == [moved(ann, 0, 2)]
+  _ = table.close_slots([1])
+  table.reopen_slots([1])
+  expect table.right_marks("7A") == [1]
+  expect table.add_at("Bo", "7A", 1) fails Clash.right_is_away
+  _ = table.remove(ann)
+  expect table.right_marks("7A") == [1]
+}

@@ -1,15 +1,17 @@
 // Runs the package beside a plain list of pairs, which works out each answer from the rules in
 // NOTES.md. The model knows nothing of walks or indexes: a chain is whatever a flood fill reaches.
-import pairslots { Move, NoRoom, NoSuchSlot, NotEmptied, Pair, PairId, PairSlots }
+import pairslots { Clash, Move, NoRoom, NoSuchSlot, NotEmptied, Pair, PairId, PairSlots }
 import random
 
 data Row { id: PairId, left: Int, right: Int, slot: Int, is_pinned: Bool = false }
 
 // Whom a mark or a closed slot keeps out.
-type Whom = everyone
+type Whom = left(Int) | right(Int) | everyone
 
-fn Whom.covers(self, _row: Row) -> Bool {
+fn Whom.covers(self, row: Row) -> Bool {
   match self {
+    :left(left) => row.left == left
+    :right(right) => row.right == right
     :everyone => true
   }
 }
@@ -31,11 +33,15 @@ fn Model.right_row(self, right: Int, slot: Int) -> Row? {
 }
 
 fn Model.is_left_free(self, left: Int, slot: Int) -> Bool {
-  @left_row(left, slot) is none and not @bans.has((:everyone, slot))
+  @left_row(left, slot) is none
+    and not @bans.has((:everyone, slot))
+    and not @bans.has((:left(left), slot))
 }
 
 fn Model.is_right_free(self, right: Int, slot: Int) -> Bool {
-  @right_row(right, slot) is none and not @bans.has((:everyone, slot))
+  @right_row(right, slot) is none
+    and not @bans.has((:everyone, slot))
+    and not @bans.has((:right(right), slot))
 }
 
 fn Model.is_open(self, left: Int, right: Int, slot: Int) -> Bool {
@@ -96,10 +102,13 @@ fn Model.shortest_chains(self, left: Int, right: Int) -> List<Plan> {
     for right_free in 0..@slot_count {
       if not @is_left_free(left, left_free) or not @is_right_free(right, right_free) { continue }
       for in_the_way in [@right_row(right, left_free), @left_row(left, right_free)] {
-        start = in_the_way else panic("a slot is free for both keys")
+        start = in_the_way else continue  // The key is away there, so that slot can't be freed.
         chain = @flood(start, left_free, right_free)
         if chain.any(row => row.is_pinned) { continue }
-        plans.push(Plan { slot: start.slot, moves: swapping(chain, left_free, right_free) })
+        moves = swapping(chain, left_free, right_free)
+        var swapped = self
+        swapped.make(moves)
+        if not swapped.breaks_a_ban() { plans.push(Plan { slot: start.slot, moves }) }
       }
     }
   }
@@ -122,7 +131,19 @@ fn Model.plans(self, left: Int, right: Int) -> List<Plan> {
 }
 
 fn Model.refusal(self, left: Int, right: Int) -> NoRoom {
-  @full_side(left, right) else :chains_are_pinned
+  if @full_side(left, right) is some(reason) { return reason }
+  unpinned = Model { ..self, rows: @rows.map(row => Row { ..row, is_pinned: false }) }
+  if unpinned.fewest_moves(left, right) is none { :keys_are_away } else { :chains_are_pinned }
+}
+
+fn Model.clash(self, left: Int, right: Int, slot: Int) -> Clash? {
+  if not 0 <= slot < @slot_count { return :no_such_slot }
+  if @bans.has((:everyone, slot)) { return :slot_is_closed }
+  if @left_row(left, slot) is some(row) { return :left_is_busy(row.id) }
+  if @bans.has((:left(left), slot)) { return :left_is_away }
+  if @right_row(right, slot) is some(row) { return :right_is_busy(row.id) }
+  if @bans.has((:right(right), slot)) { return :right_is_away }
+  none
 }
 
 // The moves that take each pair out of a slot, in turn. The rows are oldest first.
@@ -229,19 +250,11 @@ fn Run.add(edit self, left: Int, right: Int) {
 
 fn Run.add_at(edit self, left: Int, right: Int, slot: Int) {
   id = @table.add_at(left, right, slot) catch clash {
-    expect (clash is :slot_is_closed) == @model.bans.has((:everyone, slot))
-    match clash {
-      :no_such_slot => expect not 0 <= slot < @model.slot_count
-      :slot_is_closed => {}
-      :left_is_busy(busy) => expect @model.left_row(left, slot)?.id == busy
-      :right_is_busy(busy) => {
-        expect @model.right_row(right, slot)?.id == busy and @model.left_row(left, slot) is none
-      }
-    }
-
+    expect @model.clash(left, right, slot) == clash
     return
   }
 
+  expect @model.clash(left, right, slot) is none
   @model.rows.push(Row { id, left, right, slot })
 }
 
@@ -251,7 +264,12 @@ fn Run.empty_slot(edit self, slot: Int) {
     expect @table.empty_slot(slot) fails reason
     if reason is :stuck(id, why) {
       stuck = @model.rows.first_where(row => row.id == id) else panic("it isn't in the table")
-      expect why == @model.refusal(stuck.left, stuck.right)
+
+      // With marks, the reason can depend on where the older pairs went.
+      if @model.bans.all(((whom, _)) => whom is :everyone) {
+        expect why == @model.refusal(stuck.left, stuck.right)
+      }
+
       if why is :chains_are_pinned {
         expect has_pins
         @pinned_empties += 1
@@ -280,12 +298,16 @@ fn Run.empty_slot(edit self, slot: Int) {
 
 fn ban(edit table: PairSlots<Int, Int>, whom: Whom, slots: [Int]) -> List<Move> {
   match whom {
+    :left(left) => table.mark_left_away(left, slots)
+    :right(right) => table.mark_right_away(right, slots)
     :everyone => table.close_slots(slots)
   }
 }
 
 fn lift(edit table: PairSlots<Int, Int>, whom: Whom, slots: [Int]) {
   match whom {
+    :left(left) => table.lift_left_marks(left, slots)
+    :right(right) => table.lift_right_marks(right, slots)
     :everyone => table.reopen_slots(slots)
   }
 }
@@ -339,6 +361,11 @@ fn Run.compare(self) {
   expect Set.of(rows.map(row => (row.left, row.slot))).size == rows.size
   expect Set.of(rows.map(row => (row.right, row.slot))).size == rows.size
   expect not @model.breaks_a_ban() and @table.closed_slots() == @model.banned_slots(:everyone)
+  for key in 0..@key_count {
+    expect @table.left_marks(key) == @model.banned_slots(:left(key))
+    expect @table.right_marks(key) == @model.banned_slots(:right(key))
+  }
+
   for slot in -1..=@model.slot_count {
     expect @table.ids_in(slot) == rows.filter(row => row.slot == slot).map(row => row.id)
     for key in 0..@key_count {
@@ -373,7 +400,16 @@ test "any calls agree with the model" (slot_count: Few, steps: List<Step>) {
 }
 
 type FewSlots = List<AnySlot> where it.size <= 3
-type BanStep = plain(Step) | ban(Whom, FewSlots) | lift(Whom, FewSlots)
+type BanStep = plain(Step) | ban(u8, FewSlots) | lift(u8, FewSlots)
+
+fn whom_of(pick: Int, key_count: Int) -> Whom {
+  key = pick / 3 % key_count
+  match pick % 3 {
+    0 => :left(key)
+    1 => :right(key)
+    else => :everyone
+  }
+}
 
 test "any calls agree with the model, with marks and closing" (
   slot_count: Few,
@@ -383,8 +419,8 @@ test "any calls agree with the model, with marks and closing" (
   for step in steps {
     match step {
       :plain(plain) => run.step(plain)
-      :ban(whom, slots) => run.ban(whom, slots)
-      :lift(whom, slots) => run.lift(whom, slots)
+      :ban(pick, slots) => run.ban(whom_of(pick, 5), slots)
+      :lift(pick, slots) => run.lift(whom_of(pick, 5), slots)
     }
 
     run.compare()

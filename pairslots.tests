@@ -268,12 +268,14 @@ test "a frame with thousands of slots is filled sender by sender" {
   expect frame.size() == ports * ports * share
 }
 
-// The rest are the examples for the open questions in NOTES.md. They record what happens today.
+// The rest are examples of the limits that README.md states.
 
-test "emptying a second slot can fill the first again" {
+test "emptying a second slot can fill the first again, unless that one is closed" {
   var table = table_of(3, [(1, 9, 0)])
   expect table.empty_slot(0) == [moved(0, 0, 1)]
   expect table.empty_slot(1) == [moved(0, 1, 0)]
+  expect table.close_slots([0]) == [moved(0, 0, 1)]
+  expect table.empty_slot(1) == [moved(0, 1, 2)]
 }
 
 test "an id from another table names whichever pair has its number" {

@@ -45,6 +45,37 @@ fn refuse_among_pins(slot_count: Size) {
   panic("a pinned pair moved")
 }
 
+// Each key is away in four slots of 48, so some chains can't be used.
+fn fill_among_marks(key_count: Size) {
+  var table = PairSlots<Int, Int>.new(48), rng = random.new(2)
+  for key in 0..key_count {
+    _ = table.mark_left_away(key, List.filled_by(4, _ => rng.below(48)))
+    _ = table.mark_right_away(key, List.filled_by(4, _ => rng.below(48)))
+  }
+
+  var start = Clock.monotonic(), moves = 0
+  for (left, right) in random_pairs(key_count, 40) { moves += table.add(left, right).moves.size }
+  report("random among marks, {table.size().with_commas()} pairs in 48 slots", start, moves)
+
+  start = Clock.monotonic()
+  moves = 0
+  for key in 0..key_count { moves += table.mark_left_away(key, [rng.below(48)]).size }
+  report("marking each left key away in one more", start, moves)
+
+  start = Clock.monotonic()
+  moves = table.close_slots([0]).size
+  report("closing the busiest of those slots", start, moves)
+}
+
+// As when time has passed. Each pair that's put back has to get past all the closed slots.
+fn close_the_lowest(count: Size) {
+  var table = PairSlots<Int, Int>.new(Size(1 << 56))
+  for slot in 0..count { _ = table.add_at(slot, slot, slot) }
+  start = Clock.monotonic()
+  moves = table.close_slots(List.filled_by(count, slot => slot))
+  report("closing the lowest {count.with_commas()} slots, with a pair in each", start, moves.size)
+}
+
 fn main() {
   _ = fill("random and full", 40, random_pairs(25_000, 40))
   _ = fill("random and full", 1000, random_pairs(1000, 1000))
@@ -68,4 +99,7 @@ fn main() {
   moves = table.empty_slot(0)
   report("emptying its busiest slot", start, moves.size)
   if not table.ids_in(0).is_empty() { panic("the slot isn't empty") }
+
+  fill_among_marks(25_000)
+  close_the_lowest(50_000)
 }

@@ -142,3 +142,36 @@ test "a mark outlasts closing, reopening and the key's pairs" {
   _ = table.remove(ann)
   expect table.right_marks("7A") == [1]
 }
+
+test "at a chosen slot, closed comes first, then the left key, and then the right" {
+  var table = Table.new(1)
+  busy = table.add_at("Ann", "7A", 0)
+  _ = table.mark_left_away("Bo", [0])
+  _ = table.mark_right_away("7B", [0])
+  expect table.add_at("Ann", "7B", 0) fails Clash.left_is_busy(busy)
+  expect table.add_at("Bo", each("7A", "7B"), 0) fails Clash.left_is_away
+  _ = table.remove(busy)
+  _ = table.close_slots([0])
+  expect table.add_at("Bo", "7B", 0) fails Clash.slot_is_closed
+}
+
+test "a refusal to mark lifts no mark that was there already" {
+  var table = Table.new(2)
+  ann = table.add_at("Ann", "7A", 0)
+  _ = table.mark_right_away("7A", [1])
+  before = table
+  expect table.mark_right_away("7A", [0, 1]) fails NotEmptied.stuck(ann, :right_is_full)
+  expect table.mark_right_away("7A", [0, 2]) fails NotEmptied.no_such_slot
+  expect table.lift_right_marks("7A", [1, 2]) fails NoSuchSlot {}
+  expect table.right_marks("7A") == [1] and table == before
+}
+
+// The test would run out of time if a mark, or its refusal, looked at or copied the whole table.
+test "marking a key costs nothing for the other keys' pairs" {
+  var table = PairSlots<Int, Int>.new(2)
+  ids = List.filled_by(100_000, key => table.add_at(key, key, 0))
+  for key, id in ids {
+    expect table.mark_left_away(key, [0]) == [moved(id, 0, 1)]
+    expect table.mark_right_away(key, [1]) fails NotEmptied.stuck(id, :keys_are_away)
+  }
+}

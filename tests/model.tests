@@ -220,6 +220,7 @@ type Run {
   came_back: Int = 0,
   bans_with_chains: Int = 0,
   bans_undone: Int = 0,
+  away_adds: Int = 0,
 }
 
 fn Run.new(slot_count: Size, key_count: Int) -> Run {
@@ -236,6 +237,7 @@ fn Run.add(edit self, left: Int, right: Int) {
       @pinned_adds += 1
     }
 
+    if reason is :keys_are_away { @away_adds += 1 }
     return
   }
 
@@ -510,8 +512,7 @@ test "tight tables reach long chains among pins, refusals and round trips" {
 
 // Each slot is nearly the one before, and lacks left key 0 or right key 0. So those keys have many
 // free slots, whose chains run together for a while and then part.
-test "a few keys with many free slots agree with the model" (seed: u32) {
-  var rng = random.new(Int(seed))
+fn run_with_many_free_slots(edit rng: random.Rng) -> Run {
   var run = Run.new(Size(4 + rng.below(7)), 6), rights = List.filled_by(6, key => key)
   rng.shuffle(edit rights)
   for slot in 0..run.model.slot_count {
@@ -523,6 +524,27 @@ test "a few keys with many free slots agree with the model" (seed: u32) {
   }
 
   for _ in 0..rng.below(12) { run.toggle_pin(rng.below(1000)) }
+  run
+}
+
+test "a few keys with many free slots agree with the model" (seed: u32) {
+  var rng = random.new(Int(seed))
+  var run = run_with_many_free_slots(edit rng)
+  for _ in 0..4 { run.add(0, 0) }
+  run.compare()
+}
+
+test "so do they when some of their chains end where a key is away" (seed: u32) {
+  var rng = random.new(Int(seed))
+  var run = run_with_many_free_slots(edit rng)
+  for _ in 0..rng.below(12) {
+    at = rng.below(run.model.rows.size)
+    Row { left, right, slot, .. } = run.model.rows[at]
+    run.remove(at)
+    if rng.below(4) > 0 { run.ban(:left(left), [slot]) }
+    if rng.below(4) > 0 { run.ban(:right(right), [slot]) }
+  }
+
   for _ in 0..4 { run.add(0, 0) }
   run.compare()
 }
@@ -554,4 +576,34 @@ test "closing slots succeeds exactly when no key has more pairs than there'd be 
   }
 
   expect closed > 0 and undone > 0
+}
+
+test "long runs on a crowded table with marks and closed slots agree with the model" {
+  (slot_count, key_count) = each((3, 14), (5, 9), (7, 5))
+  has_pins = each(false, true)
+  var run = Run.new(slot_count, key_count), rng = random.new(2027)
+  for _ in 0..600 {
+    for _ in 0..3 { run.add(rng.below(key_count), rng.below(key_count)) }
+    run.add_at(rng.below(key_count), rng.below(key_count), rng.below(slot_count))
+    if has_pins and rng.below(3) == 0 { run.toggle_pin(rng.below(1000)) }
+    for _ in 0..2 { run.remove(rng.below(1000)) }
+
+    whom = whom_of(rng.below(1000), key_count)
+    run.ban(whom, List.filled_by(1 + rng.below(2), _ => rng.below(slot_count)))
+    run.compare()
+    if rng.below(4) == 0 { run.empty_slot(rng.below(slot_count)) }
+
+    // About one seat in eight stays banned.
+    while run.model.bans.size > slot_count * key_count / 4 {
+      (lifted, slot) = run.model.bans.key_at(rng.below(run.model.bans.size))
+      run.lift(lifted, [slot])
+    }
+
+    if rng.below(2) == 0 { run.lift(:everyone, run.model.slots()) }
+    run.compare()
+  }
+
+  expect run.longest_chain >= 3 and run.away_adds > 0
+  expect run.bans_with_chains > 0 and run.bans_undone > 0
+  if has_pins { expect run.pinned_adds > 0 }
 }

@@ -9,10 +9,13 @@ pub type Bans<Left: Key + Copy + Owned, Right: Key + Copy + Owned> {
   lefts: Seats<Left, ()>,
   rights: Seats<Right, ()>,
   closed: Set<Int>,
+  // A search starts here, so that closing the slots whose time has passed doesn't slow it down.
+  pub readonly lowest_open: Size,
 }
+  claim every slot in 0..@lowest_open { @closed.has(slot) }
 
 pub fn Bans.new() -> Bans<Left, Right> {
-  Bans { lefts: Seats.new(), rights: Seats.new(), closed: Set() }
+  Bans { lefts: Seats.new(), rights: Seats.new(), closed: Set(), lowest_open: 0 }
 }
 
 // These borrow a key, where making a Who would copy it.
@@ -61,6 +64,8 @@ pub fn Bans.add(edit self, who: Who<Left, Right>, slots: [Int]) {
       :everyone => @closed.add(slot)
     }
   }
+
+  while @lowest_open < @closed.size and @closed.has(@lowest_open) { @lowest_open += 1 }
 }
 
 pub fn Bans.lift(edit self, who: Who<Left, Right>, slots: [Int]) {
@@ -68,7 +73,10 @@ pub fn Bans.lift(edit self, who: Who<Left, Right>, slots: [Int]) {
     match who {
       :left(left) => @lefts.clear(left, slot)
       :right(right) => @rights.clear(right, slot)
-      :everyone => @closed.swap_remove(slot)
+      :everyone => {
+        @closed.swap_remove(slot)
+        if 0 <= slot < @lowest_open { @lowest_open = slot }
+      }
     }
   }
 }

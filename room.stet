@@ -29,15 +29,17 @@ fn PairSlots.find_room(self, left: Left, right: Right) -> Room fails NoRoom {
   claim fails NoRoom.right_is_full == (@left_has_room(left) and not @right_has_room(right))
   claim if fails NoRoom.chains_are_pinned { not @has_no_pins() }
 
-  common = @lefts.first_free_with(left, @rights, right, @slot_count, slot => {
+  start = @bans.lowest_open
+  common = @lefts.first_free_with(left, @rights, right, start, @slot_count, slot => {
     @bans.keeps_out_left(left, slot) or @bans.keeps_out_right(right, slot)
   })
 
   if common is some(slot) { return Room { slot, moves: [] } }
 
   // No slot is free for both, so there are no more slots to look at than pairs and bans.
-  left_slots = @lefts.free_slots(left, @slot_count, slot => @bans.keeps_out_left(left, slot))
-  right_slots = @rights.free_slots(right, @slot_count, slot => @bans.keeps_out_right(right, slot))
+  left_slots = @lefts.free_slots(left, start, @slot_count, slot => @bans.keeps_out_left(left, slot))
+  right_slots =
+    @rights.free_slots(right, start, @slot_count, slot => @bans.keeps_out_right(right, slot))
   if left_slots.is_empty() { fail :left_is_full }
   if right_slots.is_empty() { fail :right_is_full }
 

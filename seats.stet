@@ -20,44 +20,51 @@ pub fn Seats.get(self, key: K, slot: Int) -> V? {
   value
 }
 
-// The lowest slot below `end` that's free both for `key` here and for `other_key` in `other`, and
-// isn't banned.
+// The lowest slot in `start..end` that's free both for `key` here and for `other_key` in `other`,
+// and isn't banned.
 pub fn Seats.first_free_with<K: Key + Copy + Owned, V: Plain, O: Key + Copy + Owned>(
   self,
   key: K,
   other: Seats<O, V>,
   other_key: O,
+  start: Size,
   end: Size,
   is_banned: pure fn(Int) -> Bool,
 ) -> Int? {
   claim never allocates
   claim if result is some(slot) {
-    0 <= slot < end
+    start <= slot < end
       and @get(key, slot) is none
       and other.get(other_key, slot) is none
       and not is_banned(slot)
   }
 
-  claim every slot in 0..(result else end) {
+  claim every slot in start..(result else end) {
     @get(key, slot) is not none or other.get(other_key, slot) is not none or is_banned(slot)
   }
 
   row = @row(key)
   other_row = other.row(other_key)
-  for slot in 0..end {
+  for slot in start..end {
     if is_free(row, slot) and is_free(other_row, slot) and not is_banned(slot) { return slot }
   }
 
   none
 }
 
-// The slots below `end` that are free for a key and aren't banned, in order.
-pub fn Seats.free_slots(self, key: K, end: Size, is_banned: pure fn(Int) -> Bool) -> List<Int> {
+// The slots in `start..end` that are free for a key and aren't banned, in order.
+pub fn Seats.free_slots(
+  self,
+  key: K,
+  start: Size,
+  end: Size,
+  is_banned: pure fn(Int) -> Bool,
+) -> List<Int> {
   claim every slot in result {
-    0 <= slot < end and @get(key, slot) is none and not is_banned(slot)
+    start <= slot < end and @get(key, slot) is none and not is_banned(slot)
   }
 
-  claim every slot in 0..end {
+  claim every slot in start..end {
     @get(key, slot) is not none or is_banned(slot) or result.has(slot)
   }
 
@@ -65,7 +72,7 @@ pub fn Seats.free_slots(self, key: K, end: Size, is_banned: pure fn(Int) -> Bool
 
   row = @row(key)
   var free = List<Int>()
-  for slot in 0..end {
+  for slot in start..end {
     if is_free(row, slot) and not is_banned(slot) { free.push(slot) }
   }
 

@@ -175,3 +175,15 @@ test "marking a key costs nothing for the other keys' pairs" {
     expect table.mark_right_away(key, [1]) fails NotEmptied.stuck(id, :keys_are_away)
   }
 }
+
+// The test would run out of time if each pair that's put back looked at every closed slot.
+test "the lowest slots cost nothing once they're closed" {
+  n = 200_000
+  var table = PairSlots<Int, Int>.new(n + 2)
+  ids = List.filled_by(n, slot => table.add_at(slot, slot, slot))
+  expect table.close_slots(List.filled_by(n, slot => slot))
+    == List.filled_by(n, slot => moved(ids[slot], slot, n))
+
+  table.reopen_slots([7])
+  expect table.add(0, 0).slot == 7 and table.add(0, 0).slot == n + 1
+}

@@ -18,14 +18,16 @@ pub fn Bans.new() -> Bans<Left, Right> {
   Bans { lefts: Seats.new(), rights: Seats.new(), closed: Set(), lowest_open: 0 }
 }
 
-// These borrow a key, where making a Who would copy it.
-pub fn Bans.is_left_away(self, left: Left, slot: Int) -> Bool { @lefts.get(left, slot) is not none }
-
-pub fn Bans.is_right_away(self, right: Right, slot: Int) -> Bool {
-  @rights.get(right, slot) is not none
+// These borrow a key, where making a Who would copy it. With no bans, they hash nothing.
+pub fn Bans.is_left_away(self, left: Left, slot: Int) -> Bool {
+  not @lefts.is_empty() and @lefts.get(left, slot) is not none
 }
 
-pub fn Bans.is_closed(self, slot: Int) -> Bool { @closed.has(slot) }
+pub fn Bans.is_right_away(self, right: Right, slot: Int) -> Bool {
+  not @rights.is_empty() and @rights.get(right, slot) is not none
+}
+
+pub fn Bans.is_closed(self, slot: Int) -> Bool { not @closed.is_empty() and @closed.has(slot) }
 
 pub fn Bans.keeps_out_left(self, left: Left, slot: Int) -> Bool {
   @is_closed(slot) or @is_left_away(left, slot)

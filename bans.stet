@@ -15,6 +15,10 @@ pub type Bans<Left: Key + Copy + Owned, Right: Key + Copy + Owned> {
   claim every slot in 0..@lowest_open { @closed.has(slot) }
 
 pub fn Bans.new() -> Bans<Left, Right> {
+  claim every left: Left, slot: Int { not result.is_left_away(left, slot) }
+  claim every right: Right, slot: Int { not result.is_right_away(right, slot) }
+  claim every slot: Int { not result.is_closed(slot) }
+
   Bans { lefts: Seats.new(), rights: Seats.new(), closed: Set(), lowest_open: 0 }
 }
 
@@ -49,6 +53,9 @@ pub fn Bans.has(self, who: Who<Left, Right>, slot: Int) -> Bool {
 
 // Lowest first.
 pub fn Bans.slots(self, who: Who<Left, Right>) -> List<Int> {
+  claim every slot: Int { result.has(slot) == @has(who, slot) }
+  claim is_lowest_first(result)
+
   slots = match who {
     :left(left) => @lefts.taken_slots(left)
     :right(right) => @rights.taken_slots(right)
@@ -59,7 +66,11 @@ pub fn Bans.slots(self, who: Who<Left, Right>) -> List<Int> {
 }
 
 pub fn Bans.add(edit self, who: Who<Left, Right>, slots: [Int]) {
-  for slot in slots {
+  claim @has_set(old self, who, slots, true)
+
+  for at, slot in slots {
+    invariant @has_set(old self, who, slots[..at], true)
+
     match who {
       :left(left) => @lefts.put(left, slot, ())
       :right(right) => @rights.put(right, slot, ())
@@ -71,7 +82,11 @@ pub fn Bans.add(edit self, who: Who<Left, Right>, slots: [Int]) {
 }
 
 pub fn Bans.lift(edit self, who: Who<Left, Right>, slots: [Int]) {
-  for slot in slots {
+  claim @has_set(old self, who, slots, false)
+
+  for at, slot in slots {
+    invariant @has_set(old self, who, slots[..at], false)
+
     match who {
       :left(left) => @lefts.clear(left, slot)
       :right(right) => @rights.clear(right, slot)
@@ -80,5 +95,42 @@ pub fn Bans.lift(edit self, who: Who<Left, Right>, slots: [Int]) {
         if 0 <= slot < @lowest_open { @lowest_open = slot }
       }
     }
+  }
+}
+
+// Whether `who` has been banned from these slots, or let back in, and no other ban has changed.
+pub spec fn Bans.has_set(
+  self,
+  before: Bans<Left, Right>,
+  who: Who<Left, Right>,
+  slots: [Int],
+  is_banned: Bool,
+) -> Bool {
+  (every left: Left, slot: Int {
+    @is_left_away(left, slot)
+      == if who is :left(key) and key == left and slots.has(slot) {
+        is_banned
+      } else {
+        before.is_left_away(left, slot)
+      }
+  })
+    and (every right: Right, slot: Int {
+      @is_right_away(right, slot)
+        == if who is :right(key) and key == right and slots.has(slot) {
+          is_banned
+        } else {
+          before.is_right_away(right, slot)
+        }
+    })
+    and every slot: Int {
+      @is_closed(slot)
+        == if who is :everyone and slots.has(slot) { is_banned } else { before.is_closed(slot) }
+    }
+}
+
+// Whether the slots are in order, with no repeats.
+pub spec fn is_lowest_first(slots: [Int]) -> Bool {
+  every j in 0..slots.size {
+    every i in 0..j { slots[i] < slots[j] }
   }
 }

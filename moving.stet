@@ -25,6 +25,7 @@ fn PairSlots.apply(edit self, moves: [Move]) {
   var lifted = List<Pair<Left, Right>>()
   for at, move in moves {
     invariant @slot_count == old @slot_count and @next_number == old @next_number
+    invariant identical(@bans, old @bans)
     invariant lifted.size == at and every i in 0..at { (old self).get(moves[i].id) == lifted[i] }
     invariant every i in 0..at { @get(moves[i].id) is none }
     invariant every id: PairId {
@@ -37,6 +38,7 @@ fn PairSlots.apply(edit self, moves: [Move]) {
   spec all = lifted
   for at, pair in take lifted {
     invariant @slot_count == old @slot_count and @next_number == old @next_number
+    invariant identical(@bans, old @bans)
     invariant every i in 0..at { @get(moves[i].id) == Pair { ..all[i], slot: moves[i].to } }
     invariant every i in at..moves.size { @get(moves[i].id) is none }
     invariant every id: PairId { @get(id) == (old self).get(id) or is_moved(moves, id) }
@@ -77,7 +79,12 @@ fn PairSlots.move_out(edit self, id: PairId) -> List<Move> fails NoRoom {
     }
   }
 
-  claim if succeeds { (old self).has_room(id) } else { not (@has_room(id) and @has_no_pins()) }
+  claim if succeeds {
+    (old self).has_room(id)
+  } else {
+    not (@has_room(id) and @has_no_pins() and @is_nobody_away())
+  }
+
   claim every other: PairId {
     if other != id and (old self).get(other)?.slot == (old self).get(id)?.slot {
       @has_room(other) == (old self).has_room(other)
@@ -102,8 +109,12 @@ fn PairSlots.move_out(edit self, id: PairId) -> List<Move> fails NoRoom {
 }
 
 fn PairSlots.undo(edit self, moves: [Move], before: ProofOnly<PairSlots<Left, Right>>) {
-  proved require @has_made(before, moves, newcomer: none)
-  claim @has_made(before, [], newcomer: none) and @next_number == old @next_number
+  proved require @has_moved_the_rest(before, moves) and @has_set(before, :everyone, [], false)
+  claim @slot_count == old @slot_count and @next_number == old @next_number
+  claim @has_same_bans(old self)
+  claim every id: PairId {
+    if (old self).get(id) is none { @get(id) is none } else { @get(id) == before.get(id) }
+  }
 
   back = moves.map(move => Move { id: move.id, from: move.to, to: move.from })
   prove every i in 0..moves.size {

@@ -4,12 +4,12 @@ pub module
 
 must only panic explicitly
 
-import ./bans { Bans, Who }
+import ./bans { Bans, is_lowest_first }
 import ./seats { Seats }
 
 part banning, journeys, moving, room, search, terms
 part proofs/chains, proofs/bundles, proofs/shortest, proofs/one_answer
-part proofs/emptying, proofs/free_slots
+part proofs/emptying, proofs/free_slots, proofs/reasons, proofs/putting_back
 
 // Names one pair, wherever it moves. A table never gives out an id twice, but nothing ties an id to
 // its table, so use it only with the one that it came from.
@@ -122,12 +122,30 @@ pub type PairSlots<Left: Key + Copy + Owned, Right: Key + Copy + Owned> {
       @pairs.get(id) is some(pair) and pair.right == right and pair.slot == slot
     }
   }
+  // No pair is in a closed slot, or where one of its keys is away.
+  claim every id: PairId {
+    if @pairs.get(id) is some(pair) {
+      not @bans.is_closed(pair.slot)
+        and not @bans.is_left_away(pair.left, pair.slot)
+        and not @bans.is_right_away(pair.right, pair.slot)
+    }
+  }
   // No id is taken back, so none is given out twice.
   claim every pub method { @next_number >= old @next_number }
+  // Only the calls that are there for it change a mark or a closed slot.
+  claim every pub method except [
+    close_slots,
+    reopen_slots,
+    mark_left_away,
+    mark_right_away,
+    lift_left_marks,
+    lift_right_marks,
+  ] { @has_same_bans(old self) }
 
 pub fn PairSlots.new(slot_count: Size) -> PairSlots<Left, Right> {
   claim result.slot_count == slot_count
   claim every id: PairId { result.get(id) is none }
+  claim result.is_nobody_away() and every slot: Int { not result.is_closed(slot) }
 
   PairSlots {
     slot_count,
@@ -237,8 +255,8 @@ pub fn PairSlots.add(edit self, take left: Left, take right: Right) -> Added fai
     }
   }
 
-  // With nothing pinned, only a full key is refused.
-  claim if (old self).has_no_pins() {
+  // With nothing pinned and nobody away, only a full key is refused.
+  claim if (old self).has_no_pins() and (old self).is_nobody_away() {
     succeeds == ((old self).left_has_room(old left) and (old self).right_has_room(old right))
   }
 
@@ -318,8 +336,8 @@ pub fn PairSlots.empty_slot(edit self, slot: Int) -> List<Move> fails NotEmptied
 
   claim if succeeds { 0 <= slot < @slot_count }
 
-  // With nothing pinned, only a slot that some key can't do without is refused.
-  claim if (old self).has_no_pins() and 0 <= slot < @slot_count {
+  // With nothing pinned and nobody away, only a slot that some key can't do without is refused.
+  claim if (old self).has_no_pins() and (old self).is_nobody_away() and 0 <= slot < @slot_count {
     succeeds == every id: PairId {
       if (old self).get(id)?.slot == slot { (old self).has_room(id) }
     }
@@ -331,7 +349,8 @@ pub fn PairSlots.empty_slot(edit self, slot: Int) -> List<Move> fails NotEmptied
 
   var journeys = Journeys.new()
   for at, id in leaving {
-    invariant @has_traveled(old self, journeys) and @next_number == old @next_number
+    invariant @has_traveled(old self, journeys, []) and @next_number == old @next_number
+    invariant identical(@bans, old @bans)
     invariant @has_moved_out_each(old self, leaving[..at])
     invariant every i in at..leaving.size {
       @has_room(leaving[i]) == (old self).has_room(leaving[i])
@@ -349,7 +368,7 @@ pub fn PairSlots.empty_slot(edit self, slot: Int) -> List<Move> fails NotEmptied
     moves = @move_out(id) catch reason {
       proof @gets_stuck(old self, leaving[..at], id, reason)
       made = journeys.net_moves()
-      proof @net_moves_are_made(old self, journeys, made)
+      proof @net_moves_are_made(old self, journeys, made, [])
       @undo(made, proof_only(old self))
       fail :stuck(id, reason)
     }
@@ -366,38 +385,96 @@ pub fn PairSlots.empty_slot(edit self, slot: Int) -> List<Move> fails NotEmptied
 // taken out, and put back oldest first where `add` would put them. It returns one move for each
 // pair that ends up in another slot.
 pub fn PairSlots.close_slots(edit self, slots: [Int]) -> List<Move> fails NotEmptied {
+  claim terminates
+  claim never panics
+  claim if succeeds { @has_banned(old self, :everyone, slots, result) }
+  claim if fails reason {
+    @is_unchanged(old self) and (old self).cannot_ban(:everyone, slots, reason)
+  }
+
   @ban(:everyone, slots)
 }
 
 // Nothing moves, and a key that's away in one of these slots stays away.
-pub fn PairSlots.reopen_slots(edit self, slots: [Int]) fails NoSuchSlot { @lift(:everyone, slots) }
+pub fn PairSlots.reopen_slots(edit self, slots: [Int]) fails NoSuchSlot {
+  claim succeeds == @are_slots(slots) and @has_moved(old self, [], newcomer: none)
+  claim if succeeds {
+    @has_set(old self, :everyone, slots, false)
+  } else {
+    identical(self, old self)
+  }
+
+  @lift(:everyone, slots)
+}
 
 // Lowest first.
-pub fn PairSlots.closed_slots(self) -> List<Int> { @bans.slots(:everyone) }
+pub fn PairSlots.closed_slots(self) -> List<Int> {
+  claim is_lowest_first(result) and every slot: Int { result.has(slot) == @is_closed(slot) }
+
+  @bans.slots(:everyone)
+}
 
 // Keeps a left key out of these slots until the marks are lifted, whether or not it has any pairs.
 // Those that it has there are moved, and reported, as `close_slots` does it.
 pub fn PairSlots.mark_left_away(edit self, left: Left, slots: [Int]) -> List<Move>
     fails NotEmptied {
+  claim terminates
+  claim never panics
+  claim if succeeds { @has_banned(old self, :left(left), slots, result) }
+  claim if fails reason {
+    @is_unchanged(old self) and (old self).cannot_ban(:left(left), slots, reason)
+  }
+
   @ban(:left(left), slots)
 }
 
 pub fn PairSlots.mark_right_away(edit self, right: Right, slots: [Int]) -> List<Move>
     fails NotEmptied {
+  claim terminates
+  claim never panics
+  claim if succeeds { @has_banned(old self, :right(right), slots, result) }
+  claim if fails reason {
+    @is_unchanged(old self) and (old self).cannot_ban(:right(right), slots, reason)
+  }
+
   @ban(:right(right), slots)
 }
 
 // Nothing moves, and a slot that's closed stays closed.
 pub fn PairSlots.lift_left_marks(edit self, left: Left, slots: [Int]) fails NoSuchSlot {
+  claim succeeds == @are_slots(slots) and @has_moved(old self, [], newcomer: none)
+  claim if succeeds {
+    @has_set(old self, :left(left), slots, false)
+  } else {
+    identical(self, old self)
+  }
+
   @lift(:left(left), slots)
 }
 
 pub fn PairSlots.lift_right_marks(edit self, right: Right, slots: [Int]) fails NoSuchSlot {
+  claim succeeds == @are_slots(slots) and @has_moved(old self, [], newcomer: none)
+  claim if succeeds {
+    @has_set(old self, :right(right), slots, false)
+  } else {
+    identical(self, old self)
+  }
+
   @lift(:right(right), slots)
 }
 
 // The slots where a left key is away, lowest first.
-pub fn PairSlots.left_marks(self, left: Left) -> List<Int> { @bans.slots(:left(left)) }
+pub fn PairSlots.left_marks(self, left: Left) -> List<Int> {
+  claim is_lowest_first(result)
+    and every slot: Int { result.has(slot) == @is_left_away(left, slot) }
+
+  @bans.slots(:left(left))
+}
 
 // The slots where a right key is away, lowest first.
-pub fn PairSlots.right_marks(self, right: Right) -> List<Int> { @bans.slots(:right(right)) }
+pub fn PairSlots.right_marks(self, right: Right) -> List<Int> {
+  claim is_lowest_first(result)
+    and every slot: Int { result.has(slot) == @is_right_away(right, slot) }
+
+  @bans.slots(:right(right))
+}

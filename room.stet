@@ -28,6 +28,7 @@ fn PairSlots.find_room(self, left: Left, right: Right) -> Room fails NoRoom {
   claim fails NoRoom.left_is_full == not @left_has_room(left)
   claim fails NoRoom.right_is_full == (@left_has_room(left) and not @right_has_room(right))
   claim if fails NoRoom.chains_are_pinned { not @has_no_pins() }
+  claim if fails NoRoom.keys_are_away { not @is_nobody_away() }
 
   start = @bans.lowest_open
   common = @lefts.first_free_with(left, @rights, right, start, @slot_count, slot => {
@@ -48,6 +49,9 @@ fn PairSlots.find_room(self, left: Left, right: Right) -> Room fails NoRoom {
     return @room_by(left, right, chain)
   }
 
+  proof @a_chain_ends_unless_keys_are_away(left, right)
+  proof @no_pins_are_as_good_as_ignored(left, right)
+
   // Pins are only to blame if there'd be a chain without them, as there always is if nobody's away.
   if @bans.is_nobody_away()
       or @search(proof_only(left), proof_only(right), starts, :ignored) is not none {
@@ -65,13 +69,24 @@ fn PairSlots.search(
   starts: [Bundle<Left, Right>],
   pins: Pins,
 ) -> Chain? {
+  proved require @has_no_open_slot(left, right) and @are_starts(left, right, starts, pins)
+  claim if result is some(chain) {
+    @is_best_chain(left, right, chain, pins) and @has_chain_with(left, right, chain.length, pins)
+  }
+
+  claim every length: Int {
+    if @has_chain_with(left, right, length, pins) {
+      result is some(chain) and chain.length <= length
+    }
+  }
+
   // The limit doubles, so that no chain is followed much further than the shortest one goes.
   var limit = 1
   loop {
-    decreases max(@pairs.size - limit, 0)
+    decreases max(@pairs.size + 1 - limit, 0)
 
     best = @best_chain(left, right, starts, limit, pins)
-    proof @search_is_complete(left, right, best, limit)
+    proof @search_is_complete(left, right, best, limit, pins)
     match best {
       :usable(chain) => return chain
       :too_long => limit *= 2
@@ -92,7 +107,7 @@ fn PairSlots.route(self, left: Left, right: Right, chain: Chain) -> Route {
 // Lists the moves along the best chain. Whichever key it started from, it leaves a pair in
 // left_free by its left key, and one in right_free by its right key.
 fn PairSlots.room_by(self, left: Left, right: Right, chain: Chain) -> Room {
-  proved require @is_best_chain(left, right, chain)
+  proved require @is_best_chain(left, right, chain, :respected)
   claim @makes_room(left, right, result) and result.moves.size == chain.length
   claim @is_best_room(left, right, result.slot, result.moves)
 
@@ -102,10 +117,10 @@ fn PairSlots.room_by(self, left: Left, right: Right, chain: Chain) -> Room {
   Route { slot, first, left_free, right_free } = route
   var moves = List<Move>(), next = first
   while next is some(id) {
-    invariant @has_walked(route, moves, next)
+    invariant @has_walked(route, moves, next, :respected)
     decreases @pairs.size - moves.size
 
-    proof @walks_on(route, moves, id)
+    proof @walks_on(route, moves, id, :respected)
     pair = @pairs[id]
     if pair.slot == left_free {
       moves.push(Move { id, from: left_free, to: right_free })

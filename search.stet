@@ -20,9 +20,9 @@ pub type Pins = respected | ignored
 // A key of either side.
 type Tip<Left, Right> = left(Left) | right(Right)
 
-// Chains that have come to `tip` through the same keys, by `length` unpinned pairs. There's one for
-// each of `slots` with each of `other_slots`. Its next pair is the one that the tip has in the slot
-// from `slots`, so the two lists trade places at every step.
+// Chains that have come to `tip` through the same keys, by `length` pairs that no pin holds.
+// There's one for each of `slots` with each of `other_slots`. Its next pair is the one that the tip
+// has in the slot from `slots`, so the two lists trade places at every step.
 type Bundle<Left: Owned, Right: Owned> {
   starts_at_left: Bool,
   length: Int,
@@ -41,8 +41,7 @@ fn PairSlots.first_bundles(
   take right_slots: List<Int>,
 ) -> List<Bundle<Left, Right>> {
   proved require @lists_free_slots(left, right, left_slots, right_slots)
-  claim result.size > 0 and @are_bundles(left, right, result, 0)
-  claim @misses_nothing(left, right, :blocked, result, 0)
+  claim every pins: Pins { @are_starts(left, right, result, pins) }
 
   rights = Frozen.of(right_slots)
   higher = Frozen.of(left_slots.split_off(1))
@@ -59,7 +58,7 @@ fn PairSlots.bundles_from_both(
   rights: Frozen<List<Int>>,
 ) -> List<Bundle<Left, Right>> {
   proved require @are_free_slots(left, right, lefts.value, rights.value)
-  claim result.size > 0 and @are_bundles(left, right, result, 0)
+  claim result.size > 0 and every pins: Pins { @are_bundles(left, right, result, 0, pins) }
   claim every chain: Chain {
     if lefts.has(chain.left_free) and rights.has(chain.right_free) { is_waiting(result, chain) }
   }
@@ -86,10 +85,9 @@ fn PairSlots.best_chain(
   limit: Int,
   pins: Pins,
 ) -> Outcome {
-  proved require starts.size > 0 and @are_bundles(left, right, starts, 0)
-  proved require limit >= 1 and @misses_nothing(left, right, :blocked, starts, 0)
-  claim @is_sound(left, right, result, limit) and @misses_nothing(left, right, result, [], limit)
-  claim if result is :blocked { not @has_no_pins() }
+  proved require limit >= 1 and @are_starts(left, right, starts, pins)
+  claim @is_sound(left, right, result, limit, pins)
+    and @misses_nothing(left, right, result, [], limit, pins)
 
   var best = Outcome.blocked, waiting = copy starts
   while not waiting.is_empty() {
@@ -111,27 +109,27 @@ fn PairSlots.advance(
   limit: Int,
   pins: Pins,
 ) {
-  proved require waiting.size > 0 and @are_bundles(left, right, waiting, limit)
-  proved require @is_sound(left, right, best, limit)
-  proved require @misses_nothing(left, right, best, waiting, limit)
-  claim @is_sound(left, right, best, limit) and @are_bundles(left, right, waiting, limit)
-  claim @misses_nothing(left, right, best, waiting, limit)
-  claim if best is :blocked and waiting.is_empty() { not @has_no_pins() }
+  proved require waiting.size > 0 and @are_bundles(left, right, waiting, limit, pins)
+  proved require @is_sound(left, right, best, limit, pins)
+  proved require @misses_nothing(left, right, best, waiting, limit, pins)
+  claim @is_sound(left, right, best, limit, pins)
+    and @are_bundles(left, right, waiting, limit, pins)
+  claim @misses_nothing(left, right, best, waiting, limit, pins)
   claim 0 <= work_left(waiting, limit) < work_left(old waiting, limit)
 
   bundle = waiting.remove(waiting.size - 1)
   spec rest = waiting
   if @first_to_end(bundle, best) is some(chain) {
-    proof @an_end_beats_its_bundle(left, right, bundle, chain)
+    proof @an_end_beats_its_bundle(left, right, bundle, chain, pins)
     best = :usable(chain)
   } else if best.leaves_hope(bundle, limit) {
     @follow(bundle, edit waiting, pins)
     spec parts = waiting[rest.size..]
-    proof @parts_are_bundles(left, right, bundle, parts)
-    proof @parts_miss_nothing(left, right, bundle, best, parts, limit)
+    proof @parts_are_bundles(left, right, bundle, parts, pins)
+    proof @parts_miss_nothing(left, right, bundle, best, parts, limit, pins)
     proof less_work_is_left(old waiting, rest, parts, limit)
   } else {
-    proof @nothing_is_given_up(left, right, bundle, best, limit)
+    proof @nothing_is_given_up(left, right, bundle, best, limit, pins)
     if best is :blocked { best = :too_long }
   }
 }
@@ -146,11 +144,11 @@ fn PairSlots.first_to_end(self, bundle: Bundle<Left, Right>, best: Outcome) -> C
   }
 
   for at, slot in bundle.slots.value {
-    invariant every earlier in bundle.slots[..at] { @id_at(bundle.tip, earlier) is not none }
+    invariant every earlier in bundle.slots[..at] { not @is_end(bundle.tip, earlier) }
 
     chain = bundle.chain(slot, bundle.other_slots[0])
     if best is :usable(rival) and rival <= chain { break }
-    if @id_at(bundle.tip, slot) is none and not @is_away(bundle.tip, slot) { return chain }
+    if @is_end(bundle.tip, slot) { return chain }
   }
 
   none
@@ -179,7 +177,7 @@ fn PairSlots.follow(
 ) {
   proved require bundle.slots.is_sorted() and bundle.length < Int.max_value()
   claim waiting.size >= old waiting.size and identical(waiting[..old waiting.size], old waiting)
-  claim @is_split(bundle, waiting[old waiting.size..])
+  claim @is_split(bundle, waiting[old waiting.size..], pins)
 
   // In a long search, most bundles have nothing to split.
   if bundle.slots.value is [slot] {
@@ -196,19 +194,19 @@ fn PairSlots.follow(
 // The lowest slots come last, since they win ties, and so may save following the others.
 fn PairSlots.split(self, bundle: Bundle<Left, Right>, pins: Pins) -> List<Bundle<Left, Right>> {
   proved require bundle.slots.is_sorted() and bundle.length < Int.max_value()
-  claim @is_split(bundle, result)
+  claim @is_split(bundle, result, pins)
 
   var groups = Map<Tip<Left, Right>, List<Int>>()
   for at, slot in bundle.slots.value {
     invariant every tip: Tip<Left, Right> {
       if groups.get(tip) is some(slots) {
-        @is_group(bundle, tip, slots)
+        @is_group(bundle, tip, slots, pins)
           and every done in slots { at > 0 and done <= bundle.slots[at - 1] }
       }
     }
 
     invariant every done in bundle.slots[..at] {
-      if @next_tip(bundle.tip, done, :respected) is some(tip) {
+      if @next_tip(bundle.tip, done, pins) is some(tip) {
         groups.get(tip) is some(slots) and slots.has(done)
       }
     }
@@ -243,6 +241,11 @@ fn PairSlots.id_at(self, tip: Tip<Left, Right>, slot: Int) -> PairId? {
     :left(left) => @id_by_left(left, slot)
     :right(right) => @id_by_right(right, slot)
   }
+}
+
+// Whether a chain that brings a key into a slot needs to go no further.
+fn PairSlots.is_end(self, tip: Tip<Left, Right>, slot: Int) -> Bool {
+  @id_at(tip, slot) is none and not @is_away(tip, slot)
 }
 
 fn PairSlots.is_away(self, tip: Tip<Left, Right>, slot: Int) -> Bool {

@@ -81,6 +81,9 @@ pub fn Seats.free_slots(
 
 // The slots that a key has taken, in no particular order.
 pub fn Seats.taken_slots(self, key: K) -> List<Int> {
+  claim every slot: Int { result.has(slot) == (@get(key, slot) is not none) }
+  claim result.all_distinct(slot => slot)
+
   if @row(key) is some(taken) { taken.keys() } else { [] }
 }
 

@@ -2,20 +2,56 @@
 
 part of pairslots
 
-// Whether a slot exists, and neither key has a pair in it.
-pub spec fn PairSlots.is_open(self, left: Left, right: Right, slot: Int) -> Bool {
-  0 <= slot < @slot_count and @id_by_left(left, slot) is none and @id_by_right(right, slot) is none
+pub spec fn PairSlots.is_closed(self, slot: Int) -> Bool { @bans.is_closed(slot) }
+
+pub spec fn PairSlots.is_left_away(self, left: Left, slot: Int) -> Bool {
+  @bans.is_left_away(left, slot)
 }
 
-// Whether this is what keeps two keys out of a slot. If both are busy, it's the left one.
+pub spec fn PairSlots.is_right_away(self, right: Right, slot: Int) -> Bool {
+  @bans.is_right_away(right, slot)
+}
+
+pub spec fn PairSlots.is_nobody_away(self) -> Bool {
+  (every left: Left, slot: Int { not @is_left_away(left, slot) })
+    and every right: Right, slot: Int { not @is_right_away(right, slot) }
+}
+
+// Whether a slot exists and is open, and the key has no pair there and isn't away.
+pub spec fn PairSlots.is_left_free(self, left: Left, slot: Int) -> Bool {
+  0 <= slot < @slot_count
+    and not @is_closed(slot)
+    and @id_by_left(left, slot) is none
+    and not @is_left_away(left, slot)
+}
+
+pub spec fn PairSlots.is_right_free(self, right: Right, slot: Int) -> Bool {
+  0 <= slot < @slot_count
+    and not @is_closed(slot)
+    and @id_by_right(right, slot) is none
+    and not @is_right_away(right, slot)
+}
+
+// Whether a slot is free for both keys.
+pub spec fn PairSlots.is_open(self, left: Left, right: Right, slot: Int) -> Bool {
+  @is_left_free(left, slot) and @is_right_free(right, slot)
+}
+
+// Whether a slot isn't closed, and neither key is away in it.
+pub spec fn PairSlots.allows(self, left: Left, right: Right, slot: Int) -> Bool {
+  not @is_closed(slot) and not @is_left_away(left, slot) and not @is_right_away(right, slot)
+}
+
+// Whether this is the first thing that keeps two keys out of a slot.
 pub spec fn PairSlots.has_clash(self, left: Left, right: Right, slot: Int, clash: Clash) -> Bool {
+  exists = 0 <= slot < @slot_count
   match clash {
-    :no_such_slot => not 0 <= slot < @slot_count
-    :slot_is_closed => @bans.is_closed(slot)
+    :no_such_slot => not exists
+    :slot_is_closed => exists and @is_closed(slot)
     :left_is_busy(id) => @id_by_left(left, slot) == id
-    :left_is_away => @bans.is_left_away(left, slot)
-    :right_is_away => @bans.is_right_away(right, slot)
-    :right_is_busy(id) => @id_by_left(left, slot) is none and @id_by_right(right, slot) == id
+    :left_is_away => exists and not @is_closed(slot) and @is_left_away(left, slot)
+    :right_is_busy(id) => @is_left_free(left, slot) and @id_by_right(right, slot) == id
+    :right_is_away => @is_left_free(left, slot) and @is_right_away(right, slot)
   }
 }
 
@@ -39,6 +75,22 @@ pub spec fn PairSlots.has_made(
   moves: [Move],
   newcomer: PairId?,
 ) -> Bool {
+  @has_same_bans(before) and @has_moved(before, moves, newcomer)
+}
+
+// Whether no mark or closed slot has been touched.
+pub spec fn PairSlots.has_same_bans(self, before: PairSlots<Left, Right>) -> Bool {
+  identical(@bans, before.bans)
+}
+
+// Whether these moves, and the arrival of `newcomer` if there's one, are all that's happened to
+// pairs.
+pub spec fn PairSlots.has_moved(
+  self,
+  before: PairSlots<Left, Right>,
+  moves: [Move],
+  newcomer: PairId?,
+) -> Bool {
   @slot_count == before.slot_count
     and before.may_move(moves)
     and (every move in moves {
@@ -50,14 +102,23 @@ pub spec fn PairSlots.has_made(
 }
 
 // Whether each move takes a different unpinned pair from where it is to another slot.
-pub spec fn PairSlots.may_move(self, moves: [Move]) -> Bool {
+pub spec fn PairSlots.may_move(self, moves: [Move]) -> Bool { @may_move_with(moves, :respected) }
+
+pub spec fn PairSlots.may_move_with(self, moves: [Move], pins: Pins) -> Bool {
   (every move in moves {
     @get(move.id) is some(pair)
-      and not pair.is_pinned
+      and (pins is :ignored or not pair.is_pinned)
       and move.from == pair.slot
       and move.to != pair.slot
       and 0 <= move.to < @slot_count
   }) and moves_each_once(moves)
+}
+
+// Whether no move puts a pair in a closed slot, or where one of its keys is away.
+pub spec fn PairSlots.may_land(self, moves: [Move]) -> Bool {
+  every move in moves {
+    @get(move.id) is some(pair) and @allows(pair.left, pair.right, move.to)
+  }
 }
 
 pub spec fn moves_each_once(moves: [Move]) -> Bool {
@@ -99,20 +160,62 @@ pub spec fn PairSlots.after(self, id: PairId, left_free: Int, right_free: Int) -
   }
 }
 
-// Whether a chain has at most `length` pairs from `next` on, and none of them is pinned.
+// Whether a pair can change between the two slots: it isn't pinned, and neither key is away in the
+// one that it would go to.
+pub spec fn PairSlots.can_change(
+  self,
+  id: PairId,
+  left_free: Int,
+  right_free: Int,
+  pins: Pins,
+) -> Bool {
+  pair = @get(id) else return false
+  to = if pair.slot == left_free { right_free } else { left_free }
+  (pins is :ignored or not pair.is_pinned)
+    and not @is_left_away(pair.left, to)
+    and not @is_right_away(pair.right, to)
+}
+
+// Whether a chain has at most `length` pairs from `next` on, and each of them can change slots.
 pub spec fn PairSlots.is_usable(
   self,
   next: PairId?,
   left_free: Int,
   right_free: Int,
   length: Int,
+  pins: Pins,
 ) -> Bool {
   decreases max(length, 0)
 
   id = next else return length >= 0
   length > 0
-    and @get(id)?.is_pinned == false
-    and @is_usable(@after(id, left_free, right_free), left_free, right_free, length - 1)
+    and @can_change(id, left_free, right_free, pins)
+    and @is_usable(@after(id, left_free, right_free), left_free, right_free, length - 1, pins)
+}
+
+// Whether the right key's chain is usable. A slot where a key is away can't be freed for it.
+pub spec fn PairSlots.can_free_right(
+  self,
+  right: Right,
+  left_free: Int,
+  right_free: Int,
+  length: Int,
+  pins: Pins,
+) -> Bool {
+  not @is_right_away(right, left_free)
+    and @is_usable(@id_by_right(right, left_free), left_free, right_free, length, pins)
+}
+
+pub spec fn PairSlots.can_free_left(
+  self,
+  left: Left,
+  left_free: Int,
+  right_free: Int,
+  length: Int,
+  pins: Pins,
+) -> Bool {
+  not @is_left_away(left, right_free)
+    and @is_usable(@id_by_left(left, right_free), left_free, right_free, length, pins)
 }
 
 // Whether the chain from either key is usable, for these two slots. If a slot is free for both
@@ -124,18 +227,29 @@ pub spec fn PairSlots.can_swap(
   left_free: Int,
   right_free: Int,
   length: Int,
+  pins: Pins,
 ) -> Bool {
-  @is_usable(@id_by_right(right, left_free), left_free, right_free, length)
-    or @is_usable(@id_by_left(left, right_free), left_free, right_free, length)
+  @can_free_right(right, left_free, right_free, length, pins)
+    or @can_free_left(left, left_free, right_free, length, pins)
 }
 
 // Whether some usable chain of at most `length` pairs would make room for these keys.
 pub spec fn PairSlots.has_chain(self, left: Left, right: Right, length: Int) -> Bool {
+  @has_chain_with(left, right, length, :respected)
+}
+
+pub spec fn PairSlots.has_chain_with(
+  self,
+  left: Left,
+  right: Right,
+  length: Int,
+  pins: Pins,
+) -> Bool {
   any left_free in 0..@slot_count {
     any right_free in 0..@slot_count {
-      @id_by_left(left, left_free) is none
-        and @id_by_right(right, right_free) is none
-        and @can_swap(left, right, left_free, right_free, length)
+      @is_left_free(left, left_free)
+        and @is_right_free(right, right_free)
+        and @can_swap(left, right, left_free, right_free, length, pins)
     }
   }
 }
@@ -178,8 +292,8 @@ pub spec fn PairSlots.is_chain_for(
 
   (left_free, right_free) = @swapped_slots(left, slot, moves)
   first = if slot == left_free { @id_by_right(right, slot) } else { @id_by_left(left, slot) }
-  @id_by_left(left, left_free) is none
-    and @id_by_right(right, right_free) is none
+  @is_left_free(left, left_free)
+    and @is_right_free(right, right_free)
     and @is_chain(first, left_free, right_free, moves)
 }
 
@@ -191,15 +305,15 @@ pub spec fn PairSlots.wins_ties(self, left: Left, right: Right, slot: Int, moves
   (left_free, right_free) = @swapped_slots(left, slot, moves)
   (every a in 0..@slot_count {
     every b in 0..@slot_count {
-      if @id_by_left(left, a) is none
-          and @id_by_right(right, b) is none
+      if @is_left_free(left, a)
+          and @is_right_free(right, b)
           and (a < left_free or (a == left_free and b < right_free)) {
-        not @can_swap(left, right, a, b, moves.size)
+        not @can_swap(left, right, a, b, moves.size, :respected)
       }
     }
   })
     and (slot == left_free
-      or not @is_usable(@id_by_right(right, left_free), left_free, right_free, moves.size))
+      or not @can_free_right(right, left_free, right_free, moves.size, :respected))
 }
 
 // Whether these are the slot and the moves that the rules choose for two keys.
@@ -216,6 +330,7 @@ pub spec fn PairSlots.is_best_room(
     @is_open(left, right, slot) and every lower in 0..slot { not @is_open(left, right, lower) }
   } else {
     @may_move(moves)
+      and @may_land(moves)
       and @is_chain_for(left, right, slot, moves)
       and not @has_chain(left, right, moves.size - 1)
       and @wins_ties(left, right, slot, moves)
@@ -229,9 +344,20 @@ pub spec fn PairSlots.has_no_room(self, left: Left, right: Right, reason: NoRoom
   (every length: Int { not @has_chain(left, right, length) }) and match reason {
     :left_is_full => not @left_has_room(left)
     :right_is_full => @left_has_room(left) and not @right_has_room(right)
-    :chains_are_pinned => @left_has_room(left) and @right_has_room(right) and not @has_no_pins()
-    :keys_are_away => @left_has_room(left) and @right_has_room(right)
+    :chains_are_pinned => @left_has_room(left)
+      and @right_has_room(right)
+      and @has_unpinned_chain(left, right)
+      and not @has_no_pins()
+    :keys_are_away => @left_has_room(left)
+      and @right_has_room(right)
+      and not @has_unpinned_chain(left, right)
+      and not @is_nobody_away()
   }
+}
+
+// Whether some chain would be usable if nothing were pinned.
+pub spec fn PairSlots.has_unpinned_chain(self, left: Left, right: Right) -> Bool {
+  any length: Int { @has_chain_with(left, right, length, :ignored) }
 }
 
 pub spec fn PairSlots.has_no_pins(self) -> Bool {
@@ -239,11 +365,11 @@ pub spec fn PairSlots.has_no_pins(self) -> Bool {
 }
 
 pub spec fn PairSlots.left_has_room(self, left: Left) -> Bool {
-  any slot in 0..@slot_count { @id_by_left(left, slot) is none }
+  any slot in 0..@slot_count { @is_left_free(left, slot) }
 }
 
 pub spec fn PairSlots.right_has_room(self, right: Right) -> Bool {
-  any slot in 0..@slot_count { @id_by_right(right, slot) is none }
+  any slot in 0..@slot_count { @is_right_free(right, slot) }
 }
 
 // Whether both keys of a pair have a free slot.
@@ -304,6 +430,140 @@ pub spec fn PairSlots.cannot_empty(self, slot: Int, leaving: [PairId], reason: N
     :pinned(id) => pinned == id
     :stuck(id, why) => pinned is none and any at in 0..leaving.size {
       leaving[at] == id and @is_stuck_after(leaving[..at], id, why)
+    }
+  }
+}
+
+// Whom a call keeps out of some slots, or lets back in. For closing and reopening, it's everyone.
+pub type Who<Left, Right> = bans.Who<Left, Right>
+
+// Whether `who` has been banned from these slots, or let back in, and no other mark or closed slot
+// has changed.
+pub spec fn PairSlots.has_set(
+  self,
+  before: PairSlots<Left, Right>,
+  who: Who<Left, Right>,
+  slots: [Int],
+  is_banned: Bool,
+) -> Bool {
+  @bans.has_set(before.bans, who, slots, is_banned)
+}
+
+// Whether every pair, mark and closed slot is as it was.
+pub spec fn PairSlots.is_unchanged(self, before: PairSlots<Left, Right>) -> Bool {
+  @has_moved(before, [], newcomer: none) and @has_set(before, :everyone, [], false)
+}
+
+pub spec fn PairSlots.are_slots(self, slots: [Int]) -> Bool {
+  every slot in slots { 0 <= slot < @slot_count }
+}
+
+// Whether a pair has to leave if `who` is banned from these slots.
+pub spec fn PairSlots.is_in_the_way(self, id: PairId, who: Who<Left, Right>, slots: [Int]) -> Bool {
+  @get(id) is some(pair) and slots.has(pair.slot) and match who {
+    :left(left) => pair.left == left
+    :right(right) => pair.right == right
+    :everyone => true
+  }
+}
+
+// Whether a pair that was out has gone where a new pair of its keys would go, and nothing else has
+// changed but the chain that made room for it.
+pub spec fn PairSlots.has_put_back(
+  self,
+  before: PairSlots<Left, Right>,
+  id: PairId,
+  pair: Pair<Left, Right>,
+  chain: [Move],
+) -> Bool {
+  opaque
+
+  before.get(id) is none
+    and @get(id) is some(now)
+    and now == Pair { ..pair, slot: now.slot }
+    and before.is_best_room(pair.left, pair.right, now.slot, chain)
+    and @has_made(before, chain, newcomer: id)
+}
+
+// Whether the bans have been made, and all the pairs in their way are out.
+pub spec fn PairSlots.has_taken_out(
+  self,
+  start: PairSlots<Left, Right>,
+  who: Who<Left, Right>,
+  slots: [Int],
+) -> Bool {
+  @slot_count == start.slot_count and @has_set(start, who, slots, true) and every id: PairId {
+    if start.is_in_the_way(id, who, slots) { @get(id) is none } else { @get(id) == start.get(id) }
+  }
+}
+
+// Whether this is what `start` becomes when that's done, and these pairs are put back in turn.
+pub spec fn PairSlots.has_put_back_each(
+  self,
+  start: PairSlots<Left, Right>,
+  who: Who<Left, Right>,
+  slots: [Int],
+  ids: [PairId],
+) -> Bool {
+  opaque
+
+  decreases ids.size
+
+  id = ids.last() else return @has_taken_out(start, who, slots)
+  start.get(id) is some(pair) and any before: PairSlots<Left, Right> {
+    before.has_put_back_each(start, who, slots, ids[..ids.size - 1])
+      and any chain: List<Move> { @has_put_back(before, id, pair, chain) }
+  }
+}
+
+// Whether marking or closing has gone as the rules say, and `moves` are all that came of it.
+pub spec fn PairSlots.has_banned(
+  self,
+  start: PairSlots<Left, Right>,
+  who: Who<Left, Right>,
+  slots: [Int],
+  moves: [Move],
+) -> Bool {
+  start.are_slots(slots)
+    and @has_set(start, who, slots, true)
+    and @has_moved(start, moves, newcomer: none)
+    and (every id: PairId {
+      if start.is_in_the_way(id, who, slots) { is_moved(moves, id) }
+    })
+    and @has_put_back_each(start, who, slots, start.ids_in_the_way(who, slots))
+}
+
+// Whether a pair has no usable chain once the `earlier` pairs have been put back.
+pub spec fn PairSlots.has_no_way_back(
+  self,
+  who: Who<Left, Right>,
+  slots: [Int],
+  earlier: [PairId],
+  id: PairId,
+  reason: NoRoom,
+) -> Bool {
+  opaque
+
+  @get(id) is some(pair) and any midway: PairSlots<Left, Right> {
+    midway.has_put_back_each(self, who, slots, earlier)
+      and midway.has_no_room(pair.left, pair.right, reason)
+  }
+}
+
+// Whether the rules refuse to mark or close for this reason.
+pub spec fn PairSlots.cannot_ban(
+  self,
+  who: Who<Left, Right>,
+  slots: [Int],
+  reason: NotEmptied,
+) -> Bool {
+  leaving = @ids_in_the_way(who, slots)
+  pinned = leaving.first_where(id => @get(id)?.is_pinned == true)
+  match reason {
+    :no_such_slot => not @are_slots(slots)
+    :pinned(id) => @are_slots(slots) and pinned == id
+    :stuck(id, why) => @are_slots(slots) and pinned is none and any at in 0..leaving.size {
+      leaving[at] == id and @has_no_way_back(who, slots, leaving[..at], id, why)
     }
   }
 }

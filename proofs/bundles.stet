@@ -27,32 +27,81 @@ spec fn PairSlots.lists_free_slots(
   right_slots: [Int],
 ) -> Bool {
   @are_free_slots(left, right, left_slots, right_slots)
-    and (every slot in 0..@slot_count {
-      @id_by_left(left, slot) is not none or left_slots.has(slot)
-    })
-    and every slot in 0..@slot_count {
-      @id_by_right(right, slot) is not none or right_slots.has(slot)
-    }
+    and (every slot in 0..@slot_count { not @is_left_free(left, slot) or left_slots.has(slot) })
+    and every slot in 0..@slot_count { not @is_right_free(right, slot) or right_slots.has(slot) }
 }
 
-// Whether a chain has as many unpinned pairs as it says, and then comes to `next`.
-spec fn PairSlots.has_reached(self, left: Left, right: Right, chain: Chain, next: PairId?) -> Bool {
+// Whether a chain has as many pairs as it says that can change slots, and then comes to `next`.
+spec fn PairSlots.has_reached(
+  self,
+  left: Left,
+  right: Right,
+  chain: Chain,
+  next: PairId?,
+  pins: Pins,
+) -> Bool {
   opaque
 
   route = @route(left, right, chain)
   @is_route_for(left, right, route) and any moves: List<Move> {
-    moves.size == chain.length and @has_walked(route, moves, next)
+    moves.size == chain.length and @has_walked(route, moves, next, pins)
   }
 }
 
-spec fn PairSlots.is_bundle(self, left: Left, right: Right, bundle: Bundle<Left, Right>) -> Bool {
+spec fn PairSlots.is_bundle(
+  self,
+  left: Left,
+  right: Right,
+  bundle: Bundle<Left, Right>,
+  pins: Pins,
+) -> Bool {
   opaque
 
-  bundle.is_in_order() and every slot in bundle.slots.value {
-    every other in bundle.other_slots.value {
-      @has_reached(left, right, bundle.chain(slot, other), @id_at(bundle.tip, slot))
+  bundle.is_in_order()
+    and bundle.length <= @pairs.size
+    and (every other in bundle.other_slots.value { not @is_away(bundle.tip, other) })
+    and every slot in bundle.slots.value {
+      every other in bundle.other_slots.value {
+        @has_come_to(left, right, bundle.chain(slot, other), bundle.tip, slot, pins)
+      }
     }
+}
+
+// A chain stays in its bundle when it brings a key to where it's away, but it's then of no use.
+spec fn PairSlots.has_come_to(
+  self,
+  left: Left,
+  right: Right,
+  chain: Chain,
+  tip: Tip<Left, Right>,
+  slot: Int,
+  pins: Pins,
+) -> Bool {
+  if @is_away(tip, slot) {
+    @is_stopped(left, right, chain, pins)
+  } else {
+    @has_reached(left, right, chain, @id_at(tip, slot), pins)
   }
+}
+
+spec fn PairSlots.is_stopped(self, left: Left, right: Right, chain: Chain, pins: Pins) -> Bool {
+  route = @route(left, right, chain)
+  every length: Int {
+    not (@is_route_for(left, right, route) and @is_usable_route(route, length, pins))
+  }
+}
+
+// Whether these bundles hold every chain, and haven't been followed yet.
+spec fn PairSlots.are_starts(
+  self,
+  left: Left,
+  right: Right,
+  bundles: [Bundle<Left, Right>],
+  pins: Pins,
+) -> Bool {
+  bundles.size > 0
+    and @are_bundles(left, right, bundles, 0, pins)
+    and @misses_nothing(left, right, :blocked, bundles, 0, pins)
 }
 
 spec fn Bundle.is_in_order(self) -> Bool {
@@ -65,8 +114,11 @@ spec fn PairSlots.are_bundles(
   right: Right,
   bundles: [Bundle<Left, Right>],
   limit: Int,
+  pins: Pins,
 ) -> Bool {
-  every bundle in bundles { @is_bundle(left, right, bundle) and bundle.length <= limit }
+  every bundle in bundles {
+    @is_bundle(left, right, bundle, pins) and bundle.length <= limit
+  }
 }
 
 // A chain's two slots, in the order in which a bundle has them.
@@ -90,11 +142,19 @@ spec fn is_waiting<Left: Owned, Right: Owned>(
   any bundle in waiting { bundle.holds(chain) }
 }
 
-// A usable chain is within the limit, and one can only be too long if the table has more pairs.
-spec fn PairSlots.is_sound(self, left: Left, right: Right, best: Outcome, limit: Int) -> Bool {
+// A usable chain is within the limit, and one can only be too long if the table has that many
+// pairs.
+spec fn PairSlots.is_sound(
+  self,
+  left: Left,
+  right: Right,
+  best: Outcome,
+  limit: Int,
+  pins: Pins,
+) -> Bool {
   match best {
-    :usable(chain) => @will_do(left, right, chain) and chain.length <= limit
-    :too_long => limit < @pairs.size
+    :usable(chain) => @will_do(left, right, chain, pins) and chain.length <= limit
+    :too_long => limit <= @pairs.size
     :blocked => true
   }
 }
@@ -116,9 +176,12 @@ spec fn PairSlots.misses_nothing(
   best: Outcome,
   waiting: [Bundle<Left, Right>],
   limit: Int,
+  pins: Pins,
 ) -> Bool {
   every chain: Chain {
-    if @will_do(left, right, chain) and best.rules_out(chain, limit) { is_waiting(waiting, chain) }
+    if @will_do(left, right, chain, pins) and best.rules_out(chain, limit) {
+      is_waiting(waiting, chain)
+    }
   }
 }
 
@@ -127,13 +190,13 @@ spec fn PairSlots.ends_first(self, bundle: Bundle<Left, Right>, chain: Chain) ->
   bundle.other_slots.size > 0
     and chain == bundle.chain(slot, bundle.other_slots[0])
     and bundle.slots.has(slot)
-    and @id_at(bundle.tip, slot) is none
-    and every other in bundle.slots.value { other >= slot or @id_at(bundle.tip, other) is not none }
+    and @is_end(bundle.tip, slot)
+    and every other in bundle.slots.value { other >= slot or not @is_end(bundle.tip, other) }
 }
 
 spec fn PairSlots.has_no_better_end(self, bundle: Bundle<Left, Right>, best: Outcome) -> Bool {
   bundle.other_slots.size > 0 and every slot in bundle.slots.value {
-    @id_at(bundle.tip, slot) is not none
+    not @is_end(bundle.tip, slot)
       or not best.is_beaten_by(bundle.chain(slot, bundle.other_slots[0]))
   }
 }
@@ -144,34 +207,40 @@ spec fn PairSlots.is_group(
   bundle: Bundle<Left, Right>,
   tip: Tip<Left, Right>,
   slots: [Int],
+  pins: Pins,
 ) -> Bool {
   slots.size > 0 and slots.is_sorted() and every slot in slots {
-    bundle.slots.has(slot) and @next_tip(bundle.tip, slot, :respected) == tip
+    bundle.slots.has(slot) and @next_tip(bundle.tip, slot, pins) == tip
   }
 }
 
-spec fn PairSlots.is_part(self, bundle: Bundle<Left, Right>, next: Bundle<Left, Right>) -> Bool {
+spec fn PairSlots.is_part(
+  self,
+  bundle: Bundle<Left, Right>,
+  next: Bundle<Left, Right>,
+  pins: Pins,
+) -> Bool {
   next.starts_at_left == bundle.starts_at_left
     and next.length == bundle.length + 1
     and next.slots.value == bundle.other_slots.value
-    and @is_group(bundle, next.tip, next.other_slots.value)
+    and @is_group(bundle, next.tip, next.other_slots.value, pins)
 }
 
 spec fn PairSlots.is_split(
   self,
   bundle: Bundle<Left, Right>,
   parts: [Bundle<Left, Right>],
+  pins: Pins,
 ) -> Bool {
-  (every next in parts { @is_part(bundle, next) }) and every slot in bundle.slots.value {
-    @next_tip(bundle.tip, slot, :respected) is none
-      or any next in parts { next.other_slots.has(slot) }
+  (every next in parts { @is_part(bundle, next, pins) }) and every slot in bundle.slots.value {
+    @next_tip(bundle.tip, slot, pins) is none or any next in parts { next.other_slots.has(slot) }
   }
 }
 
 proof fn PairSlots.chains_start(self, left: Left, right: Right) {
-  claim every chain: Chain {
+  claim every chain: Chain, pins: Pins {
     if chain.length == 0 and @is_route_for(left, right, @route(left, right, chain)) {
-      @has_reached(left, right, chain, @route(left, right, chain).first)
+      @has_reached(left, right, chain, @route(left, right, chain).first, pins)
     }
   }
 }
@@ -184,41 +253,48 @@ proof fn PairSlots.chain_goes_on(
   chain: Chain,
   next: PairId?,
   length: Int,
+  pins: Pins,
 ) {
-  require @has_reached(left, right, chain, next)
+  require @has_reached(left, right, chain, next, pins)
   claim chain.length >= 0
-  claim @will_do(left, right, Chain { ..chain, length })
-    == @is_usable(next, chain.left_free, chain.right_free, length - chain.length)
+  claim @will_do(left, right, Chain { ..chain, length }, pins)
+    == @is_usable(next, chain.left_free, chain.right_free, length - chain.length, pins)
   claim chain.left_free != chain.right_free
   claim if next is some(id) {
     chain.length < @pairs.size
-      and if @get(id)?.is_pinned == false {
+      and if @can_change(id, chain.left_free, chain.right_free, pins) {
         @has_reached(
           left,
           right,
           Chain { ..chain, length: chain.length + 1 },
           @after(id, chain.left_free, chain.right_free),
+          pins,
         )
       }
+  }
+
+  claim if next is some(id) and not @can_change(id, chain.left_free, chain.right_free, pins) {
+    @is_stopped(left, right, chain, pins)
   }
 
   route = @route(left, right, chain)
   @chain_makes_room(left, right, route)
   if next is some(id) {
     prove every moves: List<Move> {
-      if moves.size == chain.length and @has_walked(route, moves, id) {
+      if moves.size == chain.length and @has_walked(route, moves, id, pins) {
         chain.length < @pairs.size
-          and if @get(id)?.is_pinned == false {
+          and if @can_change(id, chain.left_free, chain.right_free, pins) {
             @has_reached(
               left,
               right,
               Chain { ..chain, length: chain.length + 1 },
               @after(id, chain.left_free, chain.right_free),
+              pins,
             )
           }
       }
     } by {
-      @walks_on(route, moves, id)
+      @walks_on(route, moves, id, pins)
     }
   }
 }
@@ -230,21 +306,33 @@ proof fn PairSlots.ends_or_goes_on(
   right: Right,
   bundle: Bundle<Left, Right>,
   chain: Chain,
+  pins: Pins,
 ) {
-  require @is_bundle(left, right, bundle), bundle.holds(chain), @will_do(left, right, chain)
+  require @is_bundle(left, right, bundle, pins),
+    bundle.holds(chain),
+    @will_do(left, right, chain, pins)
   claim bundle.is_in_order()
-  claim if @id_at(bundle.tip, bundle.slots_of(chain).0) is none {
+  claim if @is_end(bundle.tip, bundle.slots_of(chain).0) {
     bundle.chain(bundle.slots_of(chain).0, bundle.other_slots[0]) <= chain
   } else {
     chain.length > bundle.length
-      and @next_tip(bundle.tip, bundle.slots_of(chain).0, :respected) is not none
+      and @next_tip(bundle.tip, bundle.slots_of(chain).0, pins) is not none
   }
 
   claim bundle.slots[0] <= bundle.slots_of(chain).0
     and bundle.other_slots[0] <= bundle.slots_of(chain).1
 
   (slot, other) = bundle.slots_of(chain)
-  @chain_goes_on(left, right, bundle.chain(slot, other), @id_at(bundle.tip, slot), chain.length)
+  prove @has_come_to(left, right, bundle.chain(slot, other), bundle.tip, slot, pins)
+  prove not @is_away(bundle.tip, slot)
+  @chain_goes_on(
+    left,
+    right,
+    bundle.chain(slot, other),
+    @id_at(bundle.tip, slot),
+    chain.length,
+    pins,
+  )
 }
 
 proof fn PairSlots.an_end_beats_its_bundle(
@@ -253,16 +341,17 @@ proof fn PairSlots.an_end_beats_its_bundle(
   right: Right,
   bundle: Bundle<Left, Right>,
   ending: Chain,
+  pins: Pins,
 ) {
-  require @is_bundle(left, right, bundle), @ends_first(bundle, ending)
-  claim @will_do(left, right, ending)
+  require @is_bundle(left, right, bundle, pins), @ends_first(bundle, ending)
+  claim @will_do(left, right, ending, pins)
   claim every chain: Chain {
-    if bundle.holds(chain) and @will_do(left, right, chain) { ending <= chain }
+    if bundle.holds(chain) and @will_do(left, right, chain, pins) { ending <= chain }
   } by {
-    @ends_or_goes_on(left, right, bundle, chain)
+    @ends_or_goes_on(left, right, bundle, chain, pins)
   }
 
-  @chain_goes_on(left, right, ending, none, ending.length)
+  @chain_goes_on(left, right, ending, none, ending.length, pins)
 }
 
 proof fn PairSlots.parts_are_bundles(
@@ -271,10 +360,11 @@ proof fn PairSlots.parts_are_bundles(
   right: Right,
   bundle: Bundle<Left, Right>,
   parts: [Bundle<Left, Right>],
+  pins: Pins,
 ) {
-  require @is_bundle(left, right, bundle), @is_split(bundle, parts)
-  claim every next in parts { @is_bundle(left, right, next) } by {
-    @part_is_a_bundle(left, right, bundle, next)
+  require @is_bundle(left, right, bundle, pins), @is_split(bundle, parts, pins)
+  claim every next in parts { @is_bundle(left, right, next, pins) } by {
+    @part_is_a_bundle(left, right, bundle, next, pins)
   }
 }
 
@@ -284,16 +374,18 @@ proof fn PairSlots.part_is_a_bundle(
   right: Right,
   bundle: Bundle<Left, Right>,
   next: Bundle<Left, Right>,
+  pins: Pins,
 ) {
-  require @is_bundle(left, right, bundle), @is_part(bundle, next)
-  claim @is_bundle(left, right, next)
+  require @is_bundle(left, right, bundle, pins), @is_part(bundle, next, pins)
+  claim @is_bundle(left, right, next, pins)
 
   prove every other in next.slots.value {
     every slot in next.other_slots.value {
-      @has_reached(left, right, next.chain(other, slot), @id_at(next.tip, other))
+      @has_come_to(left, right, next.chain(other, slot), next.tip, other, pins)
+        and next.length <= @pairs.size
     }
   } by {
-    @chain_goes_on(left, right, bundle.chain(slot, other), @id_at(bundle.tip, slot), 0)
+    @chain_goes_on(left, right, bundle.chain(slot, other), @id_at(bundle.tip, slot), 0, pins)
   }
 }
 
@@ -305,17 +397,17 @@ proof fn PairSlots.parts_miss_nothing(
   best: Outcome,
   parts: [Bundle<Left, Right>],
   limit: Int,
+  pins: Pins,
 ) {
-  require @is_bundle(left, right, bundle),
+  require @is_bundle(left, right, bundle, pins),
     @has_no_better_end(bundle, best),
-    @is_split(bundle, parts)
-  claim if best is :blocked and parts.size == 0 { not @has_no_pins() }
+    @is_split(bundle, parts, pins)
   claim every chain: Chain {
-    if bundle.holds(chain) and @will_do(left, right, chain) and best.rules_out(chain, limit) {
+    if bundle.holds(chain) and @will_do(left, right, chain, pins) and best.rules_out(chain, limit) {
       is_waiting(parts, chain)
     }
   } by {
-    @ends_or_goes_on(left, right, bundle, chain)
+    @ends_or_goes_on(left, right, bundle, chain, pins)
   }
 }
 
@@ -326,28 +418,20 @@ proof fn PairSlots.nothing_is_given_up(
   bundle: Bundle<Left, Right>,
   best: Outcome,
   limit: Int,
+  pins: Pins,
 ) {
-  require @is_bundle(left, right, bundle),
+  require @is_bundle(left, right, bundle, pins),
     bundle.is_in_order(),
     @has_no_better_end(bundle, best),
     not best.leaves_hope(bundle, limit)
-  claim if best is :blocked { limit < @pairs.size }
+  claim if best is :blocked { limit <= @pairs.size }
   claim every chain: Chain {
-    if bundle.holds(chain) and @will_do(left, right, chain) {
+    if bundle.holds(chain) and @will_do(left, right, chain, pins) {
       if best is :usable(rival) { rival <= chain } else { chain.length > limit }
     }
   } by {
-    @ends_or_goes_on(left, right, bundle, chain)
+    @ends_or_goes_on(left, right, bundle, chain, pins)
   }
-
-  slot = bundle.slots[0]
-  @chain_goes_on(
-    left,
-    right,
-    bundle.chain(slot, bundle.other_slots[0]),
-    @id_at(bundle.tip, slot),
-    0,
-  )
 }
 
 // More than the bundles that can come of one with this many pairs to go, since no list has more

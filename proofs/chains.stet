@@ -3,15 +3,11 @@
 part of pairslots
 
 spec fn PairSlots.is_left_only(self, left: Left, right: Right, slot: Int) -> Bool {
-  0 <= slot < @slot_count
-    and @id_by_left(left, slot) is none
-    and @id_by_right(right, slot) is not none
+  @is_left_free(left, slot) and not @is_right_free(right, slot)
 }
 
 spec fn PairSlots.is_right_only(self, left: Left, right: Right, slot: Int) -> Bool {
-  0 <= slot < @slot_count
-    and @id_by_left(left, slot) is not none
-    and @id_by_right(right, slot) is none
+  @is_right_free(right, slot) and not @is_left_free(left, slot)
 }
 
 // Whether the moves take away whatever these keys have in a slot.
@@ -27,7 +23,7 @@ spec fn PairSlots.fills(self, move: Move, left: Left, right: Right, slot: Int) -
 
 // Whether each pair would land in seats that are left free, and that no other pair lands in.
 spec fn PairSlots.can_apply(self, moves: [Move]) -> Bool {
-  @may_move(moves) and every j, move in moves {
+  @may_move(moves) and @may_land(moves) and every j, move in moves {
     @get(move.id) is some(pair)
       and @vacates(moves, pair.left, pair.right, move.to)
       and every i in 0..j { not @fills(moves[i], pair.left, pair.right, move.to) }
@@ -36,6 +32,7 @@ spec fn PairSlots.can_apply(self, moves: [Move]) -> Bool {
 
 spec fn PairSlots.makes_room(self, left: Left, right: Right, room: Room) -> Bool {
   0 <= room.slot < @slot_count
+    and @allows(left, right, room.slot)
     and @can_apply(room.moves)
     and is_a_swap(room.moves)
     and @vacates(room.moves, left, right, room.slot)
@@ -75,15 +72,18 @@ spec fn PairSlots.is_route(self, route: Route) -> Bool {
   0 <= route.left_free < @slot_count
     and 0 <= route.right_free < @slot_count
     and route.left_free != route.right_free
+    and not @is_closed(route.left_free)
+    and not @is_closed(route.right_free)
     and route.first is some(first)
     and @is_on(route, first)
     and @before(first, route.left_free, route.right_free) is none
 }
 
 // Whether these are the first moves along a route, and `next` is the pair that follows them.
-spec fn PairSlots.is_path(self, route: Route, moves: [Move], next: PairId?) -> Bool {
+spec fn PairSlots.is_path(self, route: Route, moves: [Move], next: PairId?, pins: Pins) -> Bool {
   Route { first, left_free, right_free, .. } = route
-  @may_move(moves)
+  @may_move_with(moves, pins)
+    and @may_land(moves)
     and (every move in moves {
       @is_on(route, move.id) and move.from + move.to == left_free + right_free
     })
@@ -98,13 +98,14 @@ spec fn PairSlots.is_path(self, route: Route, moves: [Move], next: PairId?) -> B
 }
 
 spec fn PairSlots.is_whole(self, route: Route, room: Room) -> Bool {
-  room.slot == route.slot and @is_path(route, room.moves, none)
+  room.slot == route.slot and @is_path(route, room.moves, none, :respected)
 }
 
 // Whether a route starts with the pair that keeps one of these keys out of its slot.
 spec fn PairSlots.is_route_for(self, left: Left, right: Right, route: Route) -> Bool {
   @is_left_only(left, right, route.left_free)
     and @is_right_only(left, right, route.right_free)
+    and route.first is not none
     and if route.slot == route.left_free {
       route.first == @id_by_right(right, route.slot)
     } else {
@@ -128,7 +129,7 @@ proof fn PairSlots.chain_makes_room(self, left: Left, right: Right, route: Route
 }
 
 proof fn PairSlots.chain_links_back(self, route: Route, moves: [Move]) {
-  require @is_route(route), @is_path(route, moves, none)
+  require @is_route(route), @is_path(route, moves, none, :respected)
   claim every i in 1..moves.size {
     @before(moves[i].id, route.left_free, route.right_free) == moves[i - 1].id
   }
@@ -136,7 +137,7 @@ proof fn PairSlots.chain_links_back(self, route: Route, moves: [Move]) {
 
 // Each pair's new seats are those of its two neighbors in the chain, which move too.
 proof fn PairSlots.chain_can_be_swapped(self, route: Route, moves: [Move]) {
-  require @is_route(route), @is_path(route, moves, none)
+  require @is_route(route), @is_path(route, moves, none, :respected)
   claim @can_apply(moves)
 
   @chain_links_back(route, moves)
@@ -166,7 +167,9 @@ proof fn PairSlots.chain_frees_its_slot(
   route: Route,
   moves: [Move],
 ) {
-  require @is_route_for(left, right, route), @is_route(route), @is_path(route, moves, none)
+  require @is_route_for(left, right, route),
+    @is_route(route),
+    @is_path(route, moves, none, :respected)
   claim @vacates(moves, left, right, route.slot)
   claim every i in 0..moves.size { not @fills(moves[i], left, right, route.slot) }
 

@@ -1,4 +1,4 @@
-// Why the journeys that `empty_slot` keeps say exactly how the table has changed.
+// Why the journeys that `empty_slot` and `ban` keep say exactly how the table has changed.
 
 part of pairslots
 
@@ -19,9 +19,18 @@ spec fn Journeys.nets_to(self, net: [Move]) -> Bool {
     }
 }
 
-spec fn PairSlots.has_traveled(self, start: PairSlots<Left, Right>, journeys: Journeys) -> Bool {
+// Whether the journeys are all that has happened to the pairs, but that some are `out` of the
+// table.
+spec fn PairSlots.has_traveled(
+  self,
+  start: PairSlots<Left, Right>,
+  journeys: Journeys,
+  out: [PairId],
+) -> Bool {
   @slot_count == start.slot_count and every id: PairId {
-    if journeys.moves.get(id) is some(move) {
+    if out.has(id) {
+      @get(id) is none and journeys.moves.get(id) is none
+    } else if journeys.moves.get(id) is some(move) {
       start.get(id) is some(pair)
         and not pair.is_pinned
         and pair.slot == move.from
@@ -32,6 +41,18 @@ spec fn PairSlots.has_traveled(self, start: PairSlots<Left, Right>, journeys: Jo
   }
 }
 
+// Whether these moves are all that has happened to the pairs that are still in the table.
+spec fn PairSlots.has_moved_the_rest(self, start: PairSlots<Left, Right>, moves: [Move]) -> Bool {
+  @slot_count == start.slot_count
+    and start.may_move(moves)
+    and (every move in moves {
+      start.get(move.id) is some(pair) and @get(move.id) == Pair { ..pair, slot: move.to }
+    })
+    and every id: PairId {
+      @get(id) is none or is_moved(moves, id) or @get(id) == start.get(id)
+    }
+}
+
 proof fn PairSlots.travels_on(
   self,
   start: PairSlots<Left, Right>,
@@ -40,9 +61,9 @@ proof fn PairSlots.travels_on(
   round: [Move],
   journeys: Journeys,
 ) {
-  require before.has_traveled(start, earlier)
+  require before.has_traveled(start, earlier, [])
   require @has_made(before, round, newcomer: none), journeys.has_recorded(earlier, round)
-  claim @has_traveled(start, journeys)
+  claim @has_traveled(start, journeys, [])
 }
 
 proof fn PairSlots.net_moves_are_made(
@@ -50,9 +71,11 @@ proof fn PairSlots.net_moves_are_made(
   start: PairSlots<Left, Right>,
   journeys: Journeys,
   net: [Move],
+  out: [PairId],
 ) {
-  require @has_traveled(start, journeys), journeys.nets_to(net)
-  claim @has_made(start, net, newcomer: none)
+  require @has_traveled(start, journeys, out), journeys.nets_to(net)
+  claim @has_moved_the_rest(start, net)
+  claim if out.size == 0 { @has_moved(start, net, newcomer: none) }
 }
 
 proof fn PairSlots.one_more_moves_out(

@@ -35,6 +35,7 @@ spec fn PairSlots.is_traded_for(
   moves: [Move],
 ) -> Bool {
   later.slot_count == @slot_count
+    and identical(later.bans, @bans)
     and (every move in moves {
       @get(move.id) is some(pair)
         and pair.slot == move.from
@@ -60,25 +61,25 @@ proof fn PairSlots.trading_keeps_room(
 
   prove every move in moves {
     if @get(move.id)?.left == keys.left and @id_by_left(keys.left, move.to) is none {
-      later.id_by_left(keys.left, move.from) is none
+      later.is_left_free(keys.left, move.from)
     }
   }
 
   prove every move in moves {
     if @get(move.id)?.right == keys.right and @id_by_right(keys.right, move.to) is none {
-      later.id_by_right(keys.right, move.from) is none
+      later.is_right_free(keys.right, move.from)
     }
   }
 
   prove every slot in 0..@slot_count {
-    if @id_by_left(keys.left, slot) is none {
-      later.id_by_left(keys.left, slot) is none or later.left_has_room(keys.left)
+    if @is_left_free(keys.left, slot) {
+      later.is_left_free(keys.left, slot) or later.left_has_room(keys.left)
     }
   }
 
   prove every slot in 0..@slot_count {
-    if @id_by_right(keys.right, slot) is none {
-      later.id_by_right(keys.right, slot) is none or later.right_has_room(keys.right)
+    if @is_right_free(keys.right, slot) {
+      later.is_right_free(keys.right, slot) or later.right_has_room(keys.right)
     }
   }
 }

@@ -43,7 +43,8 @@ proof fn same_seats(one: Table, other: Table) {
 proof fn same_chain(one: Table, other: Table, next: PairId?, a: Int, b: Int, length: Int) {
   require one.has_made(other, [], newcomer: none)
   decreases max(length, 0)
-  claim one.is_usable(next, a, b, length) == other.is_usable(next, a, b, length)
+  claim one.is_usable(next, a, b, length, :respected)
+    == other.is_usable(next, a, b, length, :respected)
 
   same_seats(one, other)
   if next is some(id) and length > 0 {
@@ -58,7 +59,8 @@ proof fn same_chains(one: Table, other: Table, left: Text, right: Int, length: I
   same_seats(one, other)
   prove every a in 0..one.slot_count {
     every b in 0..one.slot_count {
-      one.can_swap(left, right, a, b, length) == other.can_swap(left, right, a, b, length)
+      one.can_swap(left, right, a, b, length, :respected)
+        == other.can_swap(left, right, a, b, length, :respected)
     }
   } by {
     same_chain(one, other, one.id_by_right(right, a), a, b, length)
@@ -88,7 +90,7 @@ spec fn are_free_to_go(table: Table, slot: Int, ids: [PairId]) -> Bool {
 
 // Whether these pairs still have their keys, and no other pair has changed at all.
 spec fn only_these_moved(start: Table, later: Table, ids: [PairId]) -> Bool {
-  later.slot_count == start.slot_count and every id: PairId {
+  later.slot_count == start.slot_count and later.has_same_bans(start) and every id: PairId {
     if ids.has(id) {
       later.get(id)?.left == start.get(id)?.left and later.get(id)?.right == start.get(id)?.right
     } else {
@@ -144,7 +146,7 @@ proof fn moves_alone(before: Table, later: Table, id: PairId, moves: [Move]) {
   if before.get(id) is some(pair) and moves.size > 1 {
     prove every to in 0..before.slot_count {
       if before.is_open(pair.left, pair.right, to) {
-        before.can_swap(pair.left, pair.right, to, to, moves.size - 2)
+        before.can_swap(pair.left, pair.right, to, to, moves.size - 2, :respected)
       }
     }
   }

@@ -39,7 +39,9 @@ proof fn PairSlots.best_room_is_usable(
 
   spec slots = @swapped_slots(left, slot, moves)
   claim @has_chain(left, right, length)
-  claim if moves.size > 0 { @is_usable(moves[0].id, slots.0, slots.1, length) }
+  claim if moves.size > 0 {
+    @is_usable(moves[0].id, slots.0, slots.1, length, :respected)
+  }
 
   if moves.size > 0 {
     @chain_is_usable(moves[0].id, slots.0, slots.1, moves, 0, length)
@@ -55,10 +57,10 @@ proof fn PairSlots.chain_is_usable(
   at: Int,
   length: Int,
 ) {
-  require @may_move(moves), @is_chain(first, left_free, right_free, moves)
+  require @may_move(moves), @may_land(moves), @is_chain(first, left_free, right_free, moves)
   require 0 <= at < moves.size, length >= moves.size - at
   decreases moves.size - at
-  claim @is_usable(moves[at].id, left_free, right_free, length)
+  claim @is_usable(moves[at].id, left_free, right_free, length, :respected)
 
   if at + 1 < moves.size {
     @chain_is_usable(first, left_free, right_free, moves, at + 1, length - 1)

@@ -6,7 +6,8 @@ part of pairslots
 fn PairSlots.ban(edit self, who: Who<Left, Right>, slots: [Int]) -> List<Move> fails NotEmptied {
   claim if succeeds { @has_banned(old self, who, slots, result) }
   claim if fails reason {
-    @is_unchanged(old self) and (old self).cannot_ban(who, slots, reason)
+    @is_unchanged(old self)
+      and (old self).cannot_ban(who, slots, (old self).ids_in_the_way(who, slots), reason)
   }
 
   claim @next_number == old @next_number

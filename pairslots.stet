@@ -9,7 +9,7 @@ import ./seats { Seats }
 
 part banning, journeys, moving, room, search, terms
 part proofs/chains, proofs/bundles, proofs/shortest, proofs/one_answer
-part proofs/emptying, proofs/free_slots, proofs/reasons, proofs/putting_back
+part proofs/emptying, proofs/free_slots, proofs/reasons, proofs/putting_back, proofs/counting
 
 // Names one pair, wherever it moves. A table never gives out an id twice, but nothing ties an id to
 // its table, so use it only with the one that it came from.
@@ -389,10 +389,28 @@ pub fn PairSlots.close_slots(edit self, slots: [Int]) -> List<Move> fails NotEmp
   claim never panics
   claim if succeeds { @has_banned(old self, :everyone, slots, result) }
   claim if fails reason {
-    @is_unchanged(old self) and (old self).cannot_ban(:everyone, slots, reason)
+    @is_unchanged(old self)
+      and (old self).cannot_ban(
+        :everyone,
+        slots,
+        (old self).ids_in_the_way(:everyone, slots),
+        reason,
+      )
   }
 
-  @ban(:everyone, slots)
+  // With nothing pinned and nobody away, it's only refused if some key's pairs couldn't all fit.
+  claim if (old self).has_no_pins() and (old self).is_nobody_away() and @are_slots(slots) {
+    succeeds == (old self).fits_in((old self).open_without(slots).size)
+  }
+
+  spec start = self
+  moves = @ban(:everyone, slots) catch reason {
+    proof start.a_refusal_means_too_many(slots, start.ids_in_the_way(:everyone, slots), reason)
+    fail reason
+  }
+
+  proof @closing_means_they_fit(start, slots, moves)
+  moves
 }
 
 // Nothing moves, and a key that's away in one of these slots stays away.
@@ -422,7 +440,13 @@ pub fn PairSlots.mark_left_away(edit self, left: Left, slots: [Int]) -> List<Mov
   claim never panics
   claim if succeeds { @has_banned(old self, :left(left), slots, result) }
   claim if fails reason {
-    @is_unchanged(old self) and (old self).cannot_ban(:left(left), slots, reason)
+    @is_unchanged(old self)
+      and (old self).cannot_ban(
+        :left(left),
+        slots,
+        (old self).ids_in_the_way(:left(left), slots),
+        reason,
+      )
   }
 
   @ban(:left(left), slots)
@@ -434,7 +458,13 @@ pub fn PairSlots.mark_right_away(edit self, right: Right, slots: [Int]) -> List<
   claim never panics
   claim if succeeds { @has_banned(old self, :right(right), slots, result) }
   claim if fails reason {
-    @is_unchanged(old self) and (old self).cannot_ban(:right(right), slots, reason)
+    @is_unchanged(old self)
+      and (old self).cannot_ban(
+        :right(right),
+        slots,
+        (old self).ids_in_the_way(:right(right), slots),
+        reason,
+      )
   }
 
   @ban(:right(right), slots)

@@ -550,14 +550,15 @@ pub spec fn PairSlots.has_no_way_back(
   }
 }
 
-// Whether the rules refuse to mark or close for this reason.
+// Whether the rules refuse to mark or close for this reason. The pairs in the way are `leaving`,
+// oldest first.
 pub spec fn PairSlots.cannot_ban(
   self,
   who: Who<Left, Right>,
   slots: [Int],
+  leaving: [PairId],
   reason: NotEmptied,
 ) -> Bool {
-  leaving = @ids_in_the_way(who, slots)
   pinned = leaving.first_where(id => @get(id)?.is_pinned == true)
   match reason {
     :no_such_slot => not @are_slots(slots)
@@ -566,4 +567,23 @@ pub spec fn PairSlots.cannot_ban(
       leaving[at] == id and @has_no_way_back(who, slots, leaving[..at], id, why)
     }
   }
+}
+
+// The slots that would be open if these were closed too.
+pub spec fn PairSlots.open_without(self, slots: [Int]) -> [Int] {
+  range_list(0, @slot_count).filter(slot => not @is_closed(slot) and not slots.has(slot))
+}
+
+pub spec fn PairSlots.pairs_of_left(self, left: Left) -> [PairId] {
+  @pairs.keys().filter(id => @get(id)?.left == left)
+}
+
+pub spec fn PairSlots.pairs_of_right(self, right: Right) -> [PairId] {
+  @pairs.keys().filter(id => @get(id)?.right == right)
+}
+
+// Whether no key has more than this many pairs.
+pub spec fn PairSlots.fits_in(self, count: Int) -> Bool {
+  (every left: Left { @pairs_of_left(left).size <= count })
+    and every right: Right { @pairs_of_right(right).size <= count }
 }

@@ -1,6 +1,6 @@
 // Laws that say what must never happen to the package's users, with no mention of chains.
 // This file is only here for its proofs, and users can't import it.
-import ./pairslots { Move, NoRoom, NotEmptied, PairId, PairSlots, is_oldest_first }
+import ./pairslots { Move, NoRoom, NotEmptied, Pair, PairId, PairSlots, is_oldest_first }
 
 part proofs/harm
 
@@ -29,6 +29,14 @@ pub proof fn lookups_find_just_what_is_there(table: PairSlots<Text, Int>, id: Pa
   claim if table.get(id)?.slot == slot { 0 <= slot < table.slot_count }
 }
 
+pub proof fn nobody_is_where_they_cannot_be(table: PairSlots<Text, Int>, id: PairId) {
+  claim if table.get(id) is some(pair) {
+    not table.closed_slots().has(pair.slot)
+      and not table.left_marks(pair.left).has(pair.slot)
+      and not table.right_marks(pair.right).has(pair.slot)
+  }
+}
+
 pub type Call =
   | add(Text, Int)
   | add_at(Text, Int, Int)
@@ -36,6 +44,12 @@ pub type Call =
   | pin(PairId)
   | unpin(PairId)
   | empty_slot(Int)
+  | close_slots(List<Int>)
+  | reopen_slots(List<Int>)
+  | mark_left_away(Text, List<Int>)
+  | mark_right_away(Int, List<Int>)
+  | lift_left_marks(Text, List<Int>)
+  | lift_right_marks(Int, List<Int>)
 
 fn make(edit table: PairSlots<Text, Int>, call: Call) {
   match call {
@@ -45,6 +59,12 @@ fn make(edit table: PairSlots<Text, Int>, call: Call) {
     :pin(id) => table.pin(id) catch _ {}
     :unpin(id) => table.unpin(id) catch _ {}
     :empty_slot(slot) => _ = table.empty_slot(slot) catch _ { return }
+    :close_slots(slots) => _ = table.close_slots(slots) catch _ { return }
+    :reopen_slots(slots) => table.reopen_slots(slots) catch _ {}
+    :mark_left_away(left, slots) => _ = table.mark_left_away(left, slots) catch _ { return }
+    :mark_right_away(right, slots) => _ = table.mark_right_away(right, slots) catch _ { return }
+    :lift_left_marks(left, slots) => table.lift_left_marks(left, slots) catch _ {}
+    :lift_right_marks(right, slots) => table.lift_right_marks(right, slots) catch _ {}
   }
 }
 
@@ -76,6 +96,67 @@ pub fn a_removed_pair_stays_gone(edit table: PairSlots<Text, Int>, gone: PairId,
     invariant table.has_given(gone) and table.get(gone) is none
 
     make(edit table, call)
+  }
+}
+
+// Whatever else is done or refused, a key stays away until that mark is lifted.
+pub fn a_mark_is_kept(
+  edit table: PairSlots<Text, Int>,
+  left: Text,
+  right: Int,
+  slot: Int,
+  calls: [Call],
+) {
+  claim if (old table).is_left_away(left, slot) { table.is_left_away(left, slot) }
+  claim if (old table).is_right_away(right, slot) { table.is_right_away(right, slot) }
+
+  for call in calls {
+    if call is :lift_left_marks(key, slots) and key == left and slots.has(slot) { continue }
+    if call is :lift_right_marks(key, slots) and key == right and slots.has(slot) { continue }
+    make(edit table, call)
+  }
+}
+
+// Whatever else is done or refused, a closed slot stays empty until it's reopened.
+pub fn a_closed_slot_stays_empty(edit table: PairSlots<Text, Int>, slot: Int, calls: [Call]) {
+  claim if (old table).is_closed(slot) {
+    table.is_closed(slot) and every id: PairId { table.get(id)?.slot != slot }
+  }
+
+  for call in calls {
+    if not (call is :reopen_slots(slots) and slots.has(slot)) { make(edit table, call) }
+  }
+}
+
+// Nobody is told to unpin when that wouldn't help, or that keys are away when it would.
+pub fn pins_are_blamed_fairly(
+  edit table: PairSlots<Text, Int>,
+  edit unpinned: PairSlots<Text, Int>,
+  left: Text,
+  right: Int,
+) -> Bool {
+  claim if is_unpinned(old unpinned, old table) { result }
+
+  proof if is_unpinned(unpinned, table) {
+    unpinning_leaves_the_chains(table, unpinned, left, right)
+  }
+
+  _ = table.add(left, right) catch reason {
+    _ = unpinned.add(left, right) catch _ { return reason is not :chains_are_pinned }
+    return reason is :chains_are_pinned
+  }
+
+  true
+}
+
+// Whether this is `table` with every pair unpinned.
+spec fn is_unpinned(unpinned: PairSlots<Text, Int>, table: PairSlots<Text, Int>) -> Bool {
+  unpinned.slot_count == table.slot_count and unpinned.has_same_bans(table) and every id: PairId {
+    if table.get(id) is some(pair) {
+      unpinned.get(id) == Pair { ..pair, is_pinned: false }
+    } else {
+      unpinned.get(id) is none
+    }
   }
 }
 

@@ -173,3 +173,52 @@ proof fn each_steps_out(start: Table, slot: Int, ids: [PairId]) {
     }
   }
 }
+
+proof fn unpinning_leaves_the_seats(table: Table, unpinned: Table) {
+  require is_unpinned(unpinned, table)
+  claim every left: Text, slot: Int {
+    unpinned.id_by_left(left, slot) == table.id_by_left(left, slot)
+  }
+
+  claim every right: Int, slot: Int {
+    unpinned.id_by_right(right, slot) == table.id_by_right(right, slot)
+  }
+}
+
+proof fn unpinning_leaves_a_chain(
+  table: Table,
+  unpinned: Table,
+  next: PairId?,
+  a: Int,
+  b: Int,
+  length: Int,
+) {
+  require is_unpinned(unpinned, table)
+  decreases max(length, 0)
+  claim unpinned.is_usable(next, a, b, length, :respected)
+    == table.is_usable(next, a, b, length, :ignored)
+
+  unpinning_leaves_the_seats(table, unpinned)
+  if next is some(id) and length > 0 {
+    unpinning_leaves_a_chain(table, unpinned, table.after(id, a, b), a, b, length - 1)
+  }
+}
+
+// Ignoring the pins, as the claims about refusals do, is the same as unpinning everything.
+proof fn unpinning_leaves_the_chains(table: Table, unpinned: Table, left: Text, right: Int) {
+  require is_unpinned(unpinned, table)
+  claim every length: Int {
+    unpinned.has_chain(left, right, length) == table.has_chain_with(left, right, length, :ignored)
+  } by {
+    unpinning_leaves_the_seats(table, unpinned)
+    prove every a in 0..table.slot_count {
+      every b in 0..table.slot_count {
+        unpinned.can_swap(left, right, a, b, length, :respected)
+          == table.can_swap(left, right, a, b, length, :ignored)
+      }
+    } by {
+      unpinning_leaves_a_chain(table, unpinned, table.id_by_right(right, a), a, b, length)
+      unpinning_leaves_a_chain(table, unpinned, table.id_by_left(left, b), a, b, length)
+    }
+  }
+}

@@ -51,6 +51,16 @@ fn free_period(edit lessons: Timetable, slot: Int) {
   print_moves(lessons, moves)
 }
 
+fn take_time_off(edit lessons: Timetable, teacher: Str, slot: Int) {
+  moves = lessons.mark_left_away(teacher, [slot]) catch reason {
+    Console.print("{teacher} can't be away at {periods[slot]}: {reason}")
+    return
+  }
+
+  Console.print("{teacher} is away at {periods[slot]}")
+  print_moves(lessons, moves)
+}
+
 fn main() {
   var lessons = Timetable.new(periods.size)
   swimming = lessons.add_at("Ann", "7A", 0)
@@ -76,4 +86,13 @@ fn main() {
 
   free_period(edit lessons, 2)
   print_timetable(lessons)
+
+  // A period that's only freed can fill again, but a closed one can't.
+  moves = lessons.close_slots([2])
+  Console.print("{periods[2]} is closed")
+  print_moves(lessons, moves)
+  take_time_off(edit lessons, "Bo", 0)
+  lessons.reopen_slots([2])
+  Console.print("{periods[2]} is reopened")
+  take_time_off(edit lessons, "Bo", 0)
 }

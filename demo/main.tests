@@ -1,6 +1,6 @@
 import system { FakeLog, FakeStdout }
 
-test "the demo reshuffles, refuses and frees a period" {
+test "the demo reshuffles, refuses, frees and closes a period, and lets a teacher be away" {
   var stdout = FakeStdout.new()
   code = with Console = edit stdout, Log = FakeLog.new() { main() }
   expect code == 0
@@ -31,6 +31,11 @@ test "the demo reshuffles, refuses and frees a period" {
     Ann     7A     7C      -
     Bo      7C     7B      -
     Cy       -     7A      -
+    11:00 is closed
+    Bo can't be away at 9:00: a pair has nowhere else to go: the left key has no free slot
+    11:00 is reopened
+    Bo is away at 9:00
+      Bo and 7C move from 9:00 to 11:00
 
     """
 }

@@ -104,10 +104,7 @@ fn PairSlots.put_back(edit self, id: PairId, pair: Pair<Left, Right>) -> List<Mo
   Room { slot, moves } = @find_room(pair.left, pair.right)
   @apply(moves)
   @seat(id, Pair { ..pair, slot })
-  spec chain = moves
-  all = moves + [Move { id, from: pair.slot, to: slot }]
-  prove all[..all.size - 1] == chain
-  all
+  moves + [Move { id, from: pair.slot, to: slot }]
 }
 
 fn PairSlots.return_to_seats(

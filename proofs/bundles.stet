@@ -278,7 +278,6 @@ proof fn PairSlots.chain_goes_on(
   }
 
   route = @route(left, right, chain)
-  @chain_makes_room(left, right, route)
   if next is some(id) {
     prove every moves: List<Move> {
       if moves.size == chain.length and @has_walked(route, moves, id, pins) {

@@ -63,9 +63,6 @@ proof fn PairSlots.fit_in_their_slots(self, ids: [PairId], open: [Int]) {
   claim ids.size <= open.size
 
   slots = ids.map(id => @get(id)?.slot else 0)
-  prove every i in 0..ids.size { @get(ids[i])?.slot == slots[i] }
-  prove slots.all_distinct(slot => slot)
-  prove every slot in slots { open.has(slot) }
   pigeonhole(slots, slot => slot, open)
 }
 
@@ -162,7 +159,6 @@ proof fn PairSlots.a_refusal_means_too_many(
           not @fits_in(@open_without(slots).size)
         }
       } by {
-        prove midway.has_no_pins() and midway.is_nobody_away()
         midway.a_full_key_has_too_many(self, slots, id, pair)
       }
     }

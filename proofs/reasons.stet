@@ -15,12 +15,9 @@ proof fn PairSlots.a_chain_ends_unless_keys_are_away(self, left: Left, right: Ri
   } by {
     if @is_nobody_away() and @is_left_free(left, a) and @is_right_free(right, b) {
       route = Route { slot: a, first: @id_by_right(right, a), left_free: a, right_free: b }
-      @chain_makes_room(left, right, route)
       @walk_ends(route, [], route.first)
     }
   }
-
-  prove if @is_nobody_away() { @has_chain_with(left, right, @pairs.size, :ignored) }
 }
 
 proof fn PairSlots.walk_ends(self, route: Route, moves: [Move], next: PairId?) {
@@ -48,7 +45,7 @@ proof fn PairSlots.no_pins_are_as_good_as_ignored(self, left: Left, right: Right
       }
     } by {
       @chain_has_no_pins(@id_by_right(right, a), a, b, length)
-      @chain_has_no_pins(@id_by_left(left, b), a, b, length)
+      @chain_has_no_pins(@id_by_left(left, b), a, b, length)  // Either key may start the chain.
     }
   }
 }

@@ -2,7 +2,7 @@
 
 A Stet package that keeps pairs of a left key and a right key in numbered slots, with no key in one slot twice. Teachers meet classes in periods, say, or senders reach receivers in time slots.
 
-If a new pair's keys have no free slot in common, the table makes one. It swaps two slots along the shortest chain of unpinned pairs that will do, and tells you what moved.
+If a new pair's keys have no free slot in common, the table makes one. It swaps two slots along the shortest chain of unpinned pairs that will do, and tells you what moved. A key can be marked as away in some slots, and a slot can be closed to everyone.
 
 Add it to your project with `stet add PATH/TO/THIS/FOLDER school/pairslots`, using any scope in place of `school`.
 
@@ -35,18 +35,24 @@ Bo and 7B moved from 1 to 0
 7B has Ann in 1
 ```
 
-demo/main.stet builds a small timetable, and frees a period. Build it with `stet build demo/main.stet -o tmp/demo`.
+demo/main.stet builds a small timetable, frees and closes a period, and gives a teacher time off. Build it with `stet build demo/main.stet -o tmp/demo`.
 
 ## Calls
-A key can be anything that a Map's key can, if it owns its data and can be copied. The same two keys may be paired several times, so each pair has a `PairId`, which it keeps when it moves. Use an id only with the table that gave it out, since in another table it may name some other pair. Once a table is copied, the two give out the same new ids.
+A key can be anything that a Map's key can, if it owns its data and can be copied. The same two keys may be paired several times, so each pair has a `PairId`, which it keeps when it moves.
+
+A slot is *free* for a key if it's open, and the key has no pair there and isn't away. A key with no free slot is *full*. A chain is *usable* if it has no pinned pair, and would put no pair where one of its keys is away.
 
 | Call | What it does | It fails with |
 |-|-|-|
-| `add(left, right)` | Uses the lowest slot that's free for both, or else swaps a chain. Returns the new `id`, its `slot` and the `moves`. | `left_is_full`, `right_is_full`, `chains_are_pinned` |
-| `add_at(left, right, slot)` | Uses that slot, moves nothing, and returns the id. | `no_such_slot`, `left_is_busy(id)`, `right_is_busy(id)` |
+| `add(left, right)` | Uses the lowest slot that's free for both, or else swaps a chain. Returns the new `id`, its `slot` and the `moves`. | `left_is_full`, `right_is_full`, `chains_are_pinned`, `keys_are_away` |
+| `add_at(left, right, slot)` | Uses that slot, moves nothing, and returns the id. | `no_such_slot`, `slot_is_closed`, `left_is_busy(id)`, `left_is_away`, `right_is_busy(id)`, `right_is_away` |
 | `remove(id)` | Takes the pair out and returns it, if it's there. | |
 | `pin(id)`, `unpin(id)` | Says whether the pair has to stay in its slot. | `NoSuchPair` |
-| `empty_slot(slot)` | Moves every pair out of the slot, oldest first, or none. Returns the moves. The slot stays open, so emptying another may fill it again. | `no_such_slot`, `pinned(id)`, `stuck(id, reason)` |
+| `empty_slot(slot)` | Moves every pair out of the slot, oldest first, or none. Returns the moves. It doesn't close the slot, so emptying another may fill it again. | `no_such_slot`, `pinned(id)`, `stuck(id, reason)` |
+| `close_slots(slots)` | Keeps every pair out of these slots. Those that are there are all taken out, and put back oldest first where `add` would put them, or else nothing changes. Returns the moves. | The same |
+| `mark_left_away(left, slots)`, `mark_right_away(right, slots)` | Does that for one key's pairs. The key needn't have any. | The same |
+| `reopen_slots(slots)`, `lift_left_marks(left, slots)`, `lift_right_marks(right, slots)` | Lets pairs in again, and moves nothing. | `NoSuchSlot` |
+| `closed_slots()`, `left_marks(left)`, `right_marks(right)` | Lists the slots that are closed, or where a key is away, lowest first. | |
 | `right_of(left, slot)`, `left_of(right, slot)` | Returns a key's partner in a slot, if it has one. | |
 | `id_by_left(left, slot)`, `id_by_right(right, slot)` | Returns that pair's id. | |
 | `get(id)` | Returns the pair's `left`, `right`, `slot` and `is_pinned`, if it's there. | |
@@ -55,21 +61,26 @@ A key can be anything that a Map's key can, if it owns its data and can be copie
 
 A `Move` has an `id`, a `from` and a `to`. The moves of one call happen at once, and name each pair at most once. If you mirror them somewhere else, take all those pairs out before you put any back.
 
-`add` tries every chain that starts at either key and swaps one free slot of each, but it only ever swaps one chain. So with pins, it and `empty_slot` may refuse where a larger reshuffle would have worked.
+If neither key is full and no chain is usable, the reason is `chains_are_pinned` if unpinning everything would give the pair a place, and otherwise `keys_are_away`.
+
+## Limits
+- **Ids aren't tied to their table.** Use an id only with the table that gave it out, since in another it may name some other pair. Once a table is copied, the two give out the same new ids.
+- **One chain is swapped for each pair that's placed.** Every chain is tried that starts at either key and swaps one free slot of each. But with pins or marks, adding, emptying, marking and closing may refuse where a larger reshuffle, or another order, would have worked.
+- **One key with 100,000 pairs may be slow.** Giving one key 20,000 pairs by `add` takes a second, and 200,000 takes two minutes. Its marks count as pairs do. `add_at` has no such cost.
 
 ## What's proved
-A chain is usable if it has no pinned pair.
-
 **Every call**
 - No key is in one slot twice, and a lookup from either side finds just the pairs that are there.
+- No pair is in a closed slot, or where one of its keys is away. A mark lasts until it's lifted, and a slot stays closed until it's reopened.
 - A pinned pair never moves. No pair is lost or changes partners, whatever is done to the others.
 - The moves that are returned are exactly the pairs that changed slots, each with its old slot and its new one.
-- A call that's refused leaves every pair as it was, and adds none. It gives the reason that NOTES.md and the table above call for.
+- A call that's refused leaves every pair, mark and closed slot as it was, and adds none. It gives the reason that NOTES.md and the table above call for.
 - A table gives out no id twice. `ids` and `ids_in` list each of their pairs once, oldest first.
-- `add` and `empty_slot` always finish, and don't panic, unless memory or a table's 2^63 ids run out.
+- Adding with `add`, emptying, marking and closing always finish, and don't panic, unless memory or a table's 2^63 ids run out.
 
 **Adding a pair**
-- With nothing pinned, `add` succeeds exactly when each key has some free slot. With or without pins, it succeeds exactly when a slot is free for both keys or some chain is usable.
+- With nothing pinned and nobody away, `add` succeeds exactly when each key has some free slot. In any table, it succeeds exactly when a slot is free for both keys or some chain is usable.
+- A refusal is put down to pins exactly when the same table with nothing pinned would take the pair.
 - If a slot is free for both keys, it takes the lowest, and nothing moves.
 - Otherwise it swaps two slots along one whole chain, and nothing else moves. That's the shortest usable chain, with ties broken as NOTES.md says. These rules allow only one answer.
 - A pair only moves if one of its keys then meets someone in the slot that it left.
@@ -77,20 +88,28 @@ A chain is usable if it has no pinned pair.
 **Emptying a slot**
 - When `empty_slot` succeeds, the slot is empty. The table is the one that comes of moving its pairs out one at a time, oldest first, each to where `add` would put a new pair of its keys. Nothing else moves.
 - It's only refused if there's no such slot, a pair in it is pinned, or the pair that it names has no usable chain once the older ones have left.
-- With nothing pinned, it succeeds exactly when the slot exists and each key in it has some free slot.
+- With nothing pinned and nobody away, it succeeds exactly when the slot exists and each key in it has some free slot.
 - Whatever is pinned elsewhere, an unpinned pair that's alone in its slot can leave if another pair of its keys could be added. If every pair in a slot is unpinned and has a slot that's free for both its keys, they all leave, and no other pair moves.
+
+**Marking and closing**
+- When a call succeeds, just the marks that were asked for are made, or just those slots are closed. The table is the one that comes of taking out the pairs in the way, and putting them back oldest first with their ids, each where `add` would put a new pair of its keys. Nothing else moves.
+- It's only refused if a slot doesn't exist, a pair in the way is pinned, or the pair that it names has no usable chain once the older ones are back.
+- With nothing pinned and nobody away, closing existing slots succeeds exactly when no key has more pairs than there would be open slots.
+- Lifting and reopening succeed exactly when all the slots exist. They change just what was asked, and move nothing.
+- The lists of marks and of closed slots have each of their slots once, lowest first.
 
 **Where the proofs stop.** The code is generic, and the proofs are checked with Int and Text keys. They rest on the definitions of a chain and of the best one in terms.stet. They don't say that the fewest pairs move, which isn't so: a reshuffle that isn't one chain can move fewer.
 
 ## What's only tested
 - That terms.stet means by a chain what the spec does. tests/model.tests works out the slot, the moves or the refusal of each call on a plain list, which finds chains by flood fill, and the package has to agree.
-- That `add` doesn't follow a long chain when a short one will do, that it stays quick when a few keys have thousands of free slots, and that a key's index is freed with its last pair. The other costs below are only measured.
-- The order in which `empty_slot` lists its moves, and the words of some of the failures, by examples.
+- That `add` doesn't follow a long chain when a short one will do, that it stays quick when a few keys have thousands of free slots, and that a key's index is freed with its last pair or mark.
+- That marking a key doesn't look at the whole table, and that closing the lowest slots doesn't slow down the search for room. The other costs below are only measured.
+- The order in which emptying, marking and closing list their moves, and the words of some of the failures, by examples.
 
 ## Speed
-Memory grows with the pairs, and not with the number of slots. Lookups, `add_at`, `remove` and pins take constant time on average. `ids`, `ids_in` and `empty_slot` look at every pair.
+Memory grows with the pairs, marks and closed slots, and not with the number of slots. Lookups, `add_at`, `remove` and pins take constant time on average. `ids`, `ids_in`, `empty_slot` and `close_slots` look at every pair. Emptying, marking and closing also cost an `add` for each pair that has to leave.
 
-`add` takes time in proportion to the pairs that its two keys have. If it needs a chain, there are two for each combination of their free slots. It follows them together for as long as they meet the same keys, and none much further than the shortest usable one goes. So it's slowest when there are very many chains, all long and all different. Chains get long as a table fills up, so a spare slot helps.
+`add` takes time in proportion to the pairs and marks that its two keys have, and to the closed slots that it passes after the lowest open one. If it needs a chain, there are two for each combination of their free slots. It follows them together for as long as they meet the same keys, and none much further than the shortest usable one goes. So it's slowest when there are very many chains, all long and all different. Chains get long as a table fills up, so a spare slot helps. If anyone is away, a refusal takes a second search, to find out whether pins are the reason.
 
 These times are from bench/main.stet, with Int keys, over several runs on a noisy machine. It peaks at about 300 MB.
 
@@ -103,3 +122,6 @@ These times are from bench/main.stet, with Int keys, over several runs on a nois
 | Five senders that each reach five receivers 2,000 times, in order, in 10,000 slots | about 3 s |
 | Pairing one key with 20,000 others. Twice as many take four times as long | about 1 s |
 | One refusal, with two million pinned chains | under 0.1 s |
+| Adding a million random pairs to 48 slots, with 40 for each key and each key away in up to four | 2 to 3 s |
+| Marking each of those 25,000 left keys away in one more, or closing the busiest slot | under 0.5 s |
+| Closing the lowest 50,000 slots, with a pair in each | under 0.1 s |

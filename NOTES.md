@@ -1,8 +1,7 @@
 # Notes
 
 ## Open questions
-1. When a pair is stuck after older ones have been placed, which table does "unpinning everything would give that pair a place" mean? Today it's the table as it then stands, with the older pairs where the pins made them go. So a call that's refused because keys are away might succeed with nothing pinned, and one that's refused because of pins might still be refused. The alternative is to try the whole call again without pins.
-2. Does "answers as today" cover the words of a refusal? A full key used to print as "has a pair in every slot", which is no longer true of one that's away or whose slots are closed. Today it prints as "has no free slot", in every table. The reasons themselves, `left_is_full` and `right_is_full`, are unchanged.
+1. What should a trade do with a pair that can't go? The ticket sends every pair across, but rule 3 keeps a pinned pair in its slot, and rule 10 keeps a pair out of a closed slot and of one where its key is away. Today the rules win: the whole trade is refused, and the refusal names the pair. With Ann–7A in 0, trading 0 and 1 is refused if that pair is pinned, if 1 is closed, or if Ann or 7A is away in 1. The alternative is to let pinned pairs travel with their slot, which would change rule 3.
 
 ## Rules that must always hold
 A slot is *free* for a key if it's open, and the key has no pair there and isn't away. A key with no free slot is *full*. A chain is *usable* if it has no pinned pair, and would put no pair where one of its keys is away. A slot where a key is away can't be freed for it.
@@ -11,7 +10,7 @@ A slot is *free* for a key if it's open, and the key has no pair there and isn't
 2. With nothing pinned and nobody away, a pair can be added whenever each of its keys has some free slot.
 3. A pinned pair never moves.
 4. Every move is reported, and no pair is lost or given another partner.
-5. Pairs only move by the shortest usable chain. Some other reshuffle might move fewer.
+5. Except in a trade, pairs only move by the shortest usable chain. Some other reshuffle might move fewer.
    - Adding a pair moves nothing if a slot is free for both keys. Otherwise it swaps two slots along that one chain, and nothing else moves.
    - Emptying a slot takes its pairs once each, oldest first. Each goes where a new pair of its keys would go, in the table as the earlier ones left it, and nothing else moves.
    - Marking and closing make all their marks or close all their slots, and take out every pair that has to leave. Those go back oldest first, with their own ids, each where a new pair of its keys would go in the table as it then stands. Nothing else moves.
@@ -22,11 +21,14 @@ A slot is *free* for a key if it's open, and the key has no pair there and isn't
 9. The same two keys may be paired more than once. Each pair has an id of its own, which is never given out again.
 10. No pair is ever in a closed slot, or where one of its keys is away.
 11. With nothing pinned and nobody away, closing existing slots succeeds exactly when no key has more pairs than there would be open slots.
+12. A trade sends every pair in each of its two slots to the other, all at once, with its id and its keys. It moves no pair in any other slot, reports every pair that it moves, and changes no mark or closed slot.
+13. Right after a trade, trading the same two slots again puts every pair back where it was.
 
 ## Other rules
 - Of equally short chains, the one with the left key's lowest free slot wins, then the one with the right key's lowest, and then the one that starts at the right key.
 - If both keys are full, the refusal names the left one.
-- If neither key is full and no chain is usable, the reason is pins only if unpinning everything would give the pair a place. Otherwise it's that keys are away.
+- If neither key is full and no chain is usable, the reason is pins only if unpinning everything would give the pair a place. Otherwise it's that keys are away. For a pair that's stuck partway through a call, that's judged on the table as it then stands.
+- The refusal of a full key says that it "has no free slot".
 - At a chosen slot, the reasons come in this order: there's no such slot, it's closed, the left key is busy or away, the right key is busy or away.
 - A pin only stops a pair from moving. It can still be removed, and pinning or unpinning twice is no error.
 - A lookup in a slot that doesn't exist finds nothing. A table may have no slots, and then refuses every pair.
@@ -37,3 +39,6 @@ A slot is *free* for a key if it's open, and the key has no pair there and isn't
 - They report each pair that ends in another slot once, with its first slot and its last. A pair that moves and comes back isn't reported.
 - When a key is marked away, the slot that its pair left is free for the partner.
 - Emptying a closed slot succeeds with no moves.
+- A trade reports its moves oldest pair first. Its moves, or its refusal, are the same whichever slot is named first. It costs one look at every pair, and its moves.
+- A trade is refused first for a slot that doesn't exist, then for the oldest pinned pair in either slot, and then for the oldest pair that can't be in the other slot. For that pair, a closed slot comes first, then its left key being away, and then its right.
+- A trade that has no pair to move succeeds if its slots exist. So any slot can be traded with itself, even with pinned pairs, and a closed slot can be traded with an empty one.

@@ -7,7 +7,7 @@ must only panic explicitly
 import ./bans { Bans, is_lowest_first }
 import ./seats { Seats }
 
-part banning, journeys, moving, room, search, terms
+part banning, journeys, moving, room, search, terms, trading
 part proofs/chains, proofs/bundles, proofs/shortest, proofs/one_answer
 part proofs/emptying, proofs/free_slots, proofs/reasons, proofs/putting_back, proofs/counting
 
@@ -75,6 +75,26 @@ pub NotEmptied is Shown {
       :no_such_slot => "there is no such slot"
       :pinned(_) => "a pair is pinned in that slot"
       :stuck(_, reason) => "a pair has nowhere else to go: {reason}"
+    }
+  }
+}
+
+// Why two slots couldn't be traded, with the pair that couldn't go to the other one.
+pub type NotTraded =
+  | no_such_slot
+  | pinned(PairId)
+  | slot_is_closed(PairId)
+  | left_is_away(PairId)
+  | right_is_away(PairId)
+
+pub NotTraded is Shown {
+  fn text(self) -> Text {
+    match self {
+      :no_such_slot => "there is no such slot"
+      :pinned(_) => "a pair is pinned in one of those slots"
+      :slot_is_closed(_) => "a pair would go to a closed slot"
+      :left_is_away(_) => "a pair would go where its left key is away"
+      :right_is_away(_) => "a pair would go where its right key is away"
     }
   }
 }
@@ -379,6 +399,21 @@ pub fn PairSlots.empty_slot(edit self, slot: Int) -> List<Move> fails NotEmptied
   }
 
   journeys.net_moves()
+}
+
+// Sends every pair in each of two slots to the other, all at once, and returns their moves, oldest
+// pair first. Marks and closed slots stay as they are. If one of the pairs is pinned, or can't be
+// in the other slot, none of them moves.
+pub fn PairSlots.trade_slots(edit self, a: Int, b: Int) -> List<Move> fails NotTraded {
+  if not @has_slots([a, b]) { fail :no_such_slot }
+  moves = @moves_to_trade(a, b)
+  if moves.first_where(move => @pairs[move.id].is_pinned) is some(move) { fail :pinned(move.id) }
+  for move in moves {
+    if @ban_against(move) is some(reason) { fail reason }
+  }
+
+  @apply(moves)
+  moves
 }
 
 // Keeps every pair out of these slots until they're reopened. The pairs that are in them are all

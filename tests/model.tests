@@ -1,6 +1,6 @@
 // Runs the package beside a plain list of pairs, which works out each answer from the rules in
 // NOTES.md. The model knows nothing of walks or indexes: a chain is whatever a flood fill reaches.
-import pairslots { Clash, Move, NoRoom, NoSuchSlot, NotEmptied, Pair, PairId, PairSlots }
+import pairslots { Clash, Move, NoRoom, NoSuchSlot, NotEmptied, NotTraded, Pair, PairId, PairSlots }
 import random
 
 data Row { id: PairId, left: Int, right: Int, slot: Int, is_pinned: Bool = false }
@@ -184,6 +184,27 @@ fn Model.with_ban(self, whom: Whom, slots: [Int]) -> Model fails NotEmptied {
   model
 }
 
+// Trades the slots on a copy, and then looks for a rule that this has broken.
+fn Model.with_trade(self, a: Int, b: Int) -> Model fails NotTraded {
+  if not @slots().has(a) or not @slots().has(b) { fail :no_such_slot }
+  var model = self
+  for edit row in model.rows {
+    if row.slot == a or row.slot == b { row.slot = a + b - row.slot }
+  }
+
+  for row in model.rows {
+    if row.is_pinned and not @rows.has(row) { fail :pinned(row.id) }
+  }
+
+  for row in model.rows {
+    if @bans.has((:everyone, row.slot)) { fail :slot_is_closed(row.id) }
+    if @bans.has((:left(row.left), row.slot)) { fail :left_is_away(row.id) }
+    if @bans.has((:right(row.right), row.slot)) { fail :right_is_away(row.id) }
+  }
+
+  model
+}
+
 fn Model.moves_since(self, before: Model) -> List<Move> {
   moves = List.filled_by(@rows.size, at => {
     Move { id: @rows[at].id, from: before.rows[at].slot, to: @rows[at].slot }
@@ -221,6 +242,8 @@ type Run {
   bans_with_chains: Int = 0,
   bans_undone: Int = 0,
   away_adds: Int = 0,
+  largest_trade: Int = 0,
+  refused_trades: List<NotTraded> = [],
 }
 
 fn Run.new(slot_count: Size, key_count: Int) -> Run {
@@ -339,6 +362,20 @@ fn Run.lift(edit self, whom: Whom, slots: [Int]) {
   for slot in slots { @model.bans.swap_remove((whom, slot)) }
 }
 
+// A trade's moves have to be in the model's order, which is oldest first.
+fn Run.trade(edit self, a: Int, b: Int) {
+  expected = @model.with_trade(a, b) catch reason {
+    expect @table.trade_slots(a, b) fails reason
+    @refused_trades.push(reason)
+    return
+  }
+
+  moves = @table.trade_slots(a, b)
+  expect moves == expected.moves_since(@model)
+  @model.make(moves)
+  @largest_trade = max(@largest_trade, moves.size)
+}
+
 fn Run.remove(edit self, pick: Int) {
   if @model.rows.is_empty() { return }
   row = @model.rows.remove(pick % @model.rows.size)
@@ -381,7 +418,14 @@ fn Run.compare(self) {
 
 type Few = Int where 0 <= it < 5
 type AnySlot = Int where -1 <= it <= 4
-type Step = add(Few, Few) | add_at(Few, Few, AnySlot) | remove(u8) | toggle_pin(u8) | empty(AnySlot)
+
+type Step =
+  | add(Few, Few)
+  | add_at(Few, Few, AnySlot)
+  | remove(u8)
+  | toggle_pin(u8)
+  | empty(AnySlot)
+  | trade(AnySlot, AnySlot)
 
 fn Run.step(edit self, step: Step) {
   match step {
@@ -390,6 +434,7 @@ fn Run.step(edit self, step: Step) {
     :remove(pick) => @remove(pick)
     :toggle_pin(pick) => @toggle_pin(pick)
     :empty(slot) => @empty_slot(slot)
+    :trade(a, b) => @trade(a, b)
   }
 }
 
@@ -606,4 +651,27 @@ test "long runs on a crowded table with marks and closed slots agree with the mo
   expect run.longest_chain >= 3 and run.away_adds > 0
   expect run.bans_with_chains > 0 and run.bans_undone > 0
   if has_pins { expect run.pinned_adds > 0 }
+}
+
+test "trades on a tight table with pins, marks and a closed slot agree with the model" {
+  var rng = random.new(2027), largest = 0, reasons = List<NotTraded>()
+  for at in 0..60 {
+    var run = tight_run(5, 8, at % 3, edit rng)
+    for _ in 0..10 { run.remove(rng.below(1000)) }
+    for _ in 0..8 { run.ban(whom_of(rng.below(1000), 8), [rng.below(5)]) }
+    for _ in 0..10 {
+      run.trade(rng.below(5), rng.below(5))
+      run.compare()
+      run.add(rng.below(8), rng.below(8))
+    }
+
+    largest = max(largest, run.largest_trade)
+    reasons.extend(run.refused_trades)
+  }
+
+  expect largest >= 12
+  expect reasons.any(reason => reason is :pinned(_))
+  expect reasons.any(reason => reason is :slot_is_closed(_))
+  expect reasons.any(reason => reason is :left_is_away(_))
+  expect reasons.any(reason => reason is :right_is_away(_))
 }

@@ -76,6 +76,21 @@ fn close_the_lowest(count: Size) {
   report("closing the lowest {count.with_commas()} slots, with a pair in each", start, moves.size)
 }
 
+// Every key is full, so a trade moves two pairs for each.
+fn trade_among(key_count: Size, slot_count: Size) {
+  var table = PairSlots<Int, Int>.new(slot_count)
+  for key in 0..key_count {
+    for slot in 0..slot_count { _ = table.add_at(key, (key + slot) % key_count, slot) }
+  }
+
+  before = (table.ids_in(0), table.ids_in(1))
+  start = Clock.monotonic()
+  moves = table.trade_slots(0, 1)
+  title = "trading two of {slot_count} slots, among {table.size().with_commas()} pairs"
+  report(title, start, moves.size)
+  if (table.ids_in(1), table.ids_in(0)) != before { panic("the slots weren't traded") }
+}
+
 fn main() {
   _ = fill("random and full", 40, random_pairs(25_000, 40))
   _ = fill("random and full", 1000, random_pairs(1000, 1000))
@@ -102,4 +117,7 @@ fn main() {
 
   fill_among_marks(25_000)
   close_the_lowest(50_000)
+  trade_among(1000, 1000)
+  trade_among(25_000, 40)
+  trade_among(500_000, 2)
 }

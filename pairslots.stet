@@ -405,6 +405,16 @@ pub fn PairSlots.empty_slot(edit self, slot: Int) -> List<Move> fails NotEmptied
 // pair first. Marks and closed slots stay as they are. If one of the pairs is pinned, or can't be
 // in the other slot, none of them moves.
 pub fn PairSlots.trade_slots(edit self, a: Int, b: Int) -> List<Move> fails NotTraded {
+  claim terminates
+  claim never panics
+  claim succeeds == (old self).can_trade(a, b)
+  claim if fails reason { identical(self, old self) and @cannot_trade(a, b, reason) }
+  claim if succeeds {
+    @has_traded(old self, a, b) and @has_made(old self, result, newcomer: none)
+  }
+
+  claim if succeeds { moves_oldest_first(result) }
+
   if not @has_slots([a, b]) { fail :no_such_slot }
   moves = @moves_to_trade(a, b)
   if moves.first_where(move => @pairs[move.id].is_pinned) is some(move) { fail :pinned(move.id) }

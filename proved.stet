@@ -44,6 +44,7 @@ pub type Call =
   | pin(PairId)
   | unpin(PairId)
   | empty_slot(Int)
+  | trade_slots(Int, Int)
   | close_slots(List<Int>)
   | reopen_slots(List<Int>)
   | mark_left_away(Text, List<Int>)
@@ -59,6 +60,7 @@ fn make(edit table: PairSlots<Text, Int>, call: Call) {
     :pin(id) => table.pin(id) catch _ {}
     :unpin(id) => table.unpin(id) catch _ {}
     :empty_slot(slot) => _ = table.empty_slot(slot) catch _ { return }
+    :trade_slots(a, b) => _ = table.trade_slots(a, b) catch _ { return }
     :close_slots(slots) => _ = table.close_slots(slots) catch _ { return }
     :reopen_slots(slots) => table.reopen_slots(slots) catch _ {}
     :mark_left_away(left, slots) => _ = table.mark_left_away(left, slots) catch _ { return }

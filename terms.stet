@@ -587,3 +587,74 @@ pub spec fn PairSlots.fits_in(self, count: Int) -> Bool {
   (every left: Left { @pairs_of_left(left).size <= count })
     and every right: Right { @pairs_of_right(right).size <= count }
 }
+
+// Where a trade of two slots sends the pairs of `slot`.
+pub spec fn traded(slot: Int, a: Int, b: Int) -> Int {
+  if slot == a { b } else if slot == b { a } else { slot }
+}
+
+// Whether a pair has to move if these slots are traded.
+pub spec fn PairSlots.is_traded(self, id: PairId, a: Int, b: Int) -> Bool {
+  @get(id) is some(pair) and traded(pair.slot, a, b) != pair.slot
+}
+
+// Whether the pairs of the two slots have changed places, and nothing else has happened to pairs.
+pub spec fn PairSlots.has_traded(self, before: PairSlots<Left, Right>, a: Int, b: Int) -> Bool {
+  every id: PairId {
+    if before.get(id) is some(pair) {
+      @get(id) == Pair { ..pair, slot: traded(pair.slot, a, b) }
+    } else {
+      @get(id) is none
+    }
+  }
+}
+
+pub spec fn moves_oldest_first(moves: [Move]) -> Bool {
+  every j in 0..moves.size {
+    every i in 0..j { moves[i].id.is_older_than(moves[j].id) }
+  }
+}
+
+// Whether a trade would move this pair though it's pinned.
+pub spec fn PairSlots.is_held_back(self, id: PairId, a: Int, b: Int) -> Bool {
+  @is_traded(id, a, b) and @get(id)?.is_pinned == true
+}
+
+// Whether a trade would put this pair in a closed slot, or where one of its keys is away.
+pub spec fn PairSlots.is_kept_out(self, id: PairId, a: Int, b: Int) -> Bool {
+  @get(id) is some(pair) and not @allows(pair.left, pair.right, traded(pair.slot, a, b))
+}
+
+pub spec fn PairSlots.can_trade(self, a: Int, b: Int) -> Bool {
+  @are_slots([a, b])
+    and every id: PairId { not @is_held_back(id, a, b) and not @is_kept_out(id, a, b) }
+}
+
+// Whether this is the first thing that stops a trade.
+pub spec fn PairSlots.cannot_trade(self, a: Int, b: Int, reason: NotTraded) -> Bool {
+  match reason {
+    :no_such_slot => not @are_slots([a, b])
+    :pinned(id) => @are_slots([a, b]) and @is_held_back(id, a, b) and every other: PairId {
+      if other.is_older_than(id) { not @is_held_back(other, a, b) }
+    }
+    :slot_is_closed(id) | :left_is_away(id) | :right_is_away(id) => @are_slots([a, b])
+      and @is_first_ban(id, a, b, reason)
+      and every other: PairId {
+        not @is_held_back(other, a, b)
+          and if other.is_older_than(id) { not @is_kept_out(other, a, b) }
+      }
+  }
+}
+
+// Whether `reason` is the first ban that a pair would meet where a trade sends it.
+pub spec fn PairSlots.is_first_ban(self, id: PairId, a: Int, b: Int, reason: NotTraded) -> Bool {
+  pair = @get(id) else return false
+  to = traded(pair.slot, a, b)
+  match reason {
+    :slot_is_closed(_) => @is_closed(to)
+    :left_is_away(_) => not @is_closed(to) and @is_left_away(pair.left, to)
+    :right_is_away(_) =>
+      not @is_closed(to) and not @is_left_away(pair.left, to) and @is_right_away(pair.right, to)
+    :no_such_slot | :pinned(_) => false
+  }
+}

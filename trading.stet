@@ -5,9 +5,22 @@ part of pairslots
 
 // Oldest pair first.
 fn PairSlots.moves_to_trade(self, a: Int, b: Int) -> List<Move> {
+  claim every move in result {
+    @get(move.id)?.slot == move.from and move.to == traded(move.from, a, b) and move.to != move.from
+  }
+
+  claim every id: PairId {
+    if @is_traded(id, a, b) { is_moved(result, id) }
+  }
+
+  claim moves_oldest_first(result)
+
   if a == b { return [] }
   var moves = List<Move>()
   for id, pair in @pairs {
+    invariant moves.all_distinct(move => move.id)
+    invariant every move in moves { not _rest.has(move.id) }
+
     if pair.slot == a { moves.push(Move { id, from: a, to: b }) }
     if pair.slot == b { moves.push(Move { id, from: b, to: a }) }
   }

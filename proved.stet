@@ -1,6 +1,6 @@
 // Laws that say what must never happen to the package's users, with no mention of chains.
 // This file is only here for its proofs, and users can't import it.
-import ./pairslots { Move, NoRoom, NotEmptied, Pair, PairId, PairSlots, is_oldest_first }
+import ./pairslots { Move, NoRoom, NotEmptied, NotTraded, Pair, PairId, PairSlots, is_oldest_first }
 
 part proofs/harm
 
@@ -211,4 +211,35 @@ spec fn can_all_step_out(table: PairSlots<Text, Int>, slot: Int) -> Bool {
 spec fn has_open_slot(table: PairSlots<Text, Int>, id: PairId) -> Bool {
   table.get(id) is some(pair)
     and any slot in 0..table.slot_count { table.is_open(pair.left, pair.right, slot) }
+}
+
+// Whoever mirrors a trade's moves misses nothing, and nobody in a third slot is disturbed.
+pub fn a_trade_keeps_to_its_slots(edit table: PairSlots<Text, Int>, a: Int, b: Int) -> List<Move> {
+  claim every id: PairId {
+    slot = (old table).get(id)?.slot
+    if slot != a and slot != b { table.get(id) == (old table).get(id) }
+  }
+
+  claim every id: PairId {
+    (table.get(id) != (old table).get(id)) == any move in result { move.id == id }
+  }
+
+  claim every move in result {
+    (old table).get(move.id)?.slot == move.from and table.get(move.id)?.slot == move.to
+  }
+
+  table.trade_slots(a, b) catch _ { [] }
+}
+
+// The second trade is never refused, whichever slot it names first.
+pub fn a_trade_can_be_taken_back(
+  edit table: PairSlots<Text, Int>,
+  a: Int,
+  b: Int,
+  is_reversed: Bool,
+) fails NotTraded {
+  claim succeeds and table.is_unchanged(old table)
+
+  _ = table.trade_slots(a, b) catch _ { return }
+  _ = if is_reversed { table.trade_slots(b, a) } else { table.trade_slots(a, b) }
 }

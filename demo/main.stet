@@ -61,6 +61,16 @@ fn take_time_off(edit lessons: Timetable, teacher: Str, slot: Int) {
   print_moves(lessons, moves)
 }
 
+fn trade_periods(edit lessons: Timetable, a: Int, b: Int) {
+  moves = lessons.trade_slots(a, b) catch reason {
+    Console.print("{periods[a]} and {periods[b]} can't change places: {reason}")
+    return
+  }
+
+  Console.print("{periods[a]} and {periods[b]} change places")
+  print_moves(lessons, moves)
+}
+
 fn main() {
   var lessons = Timetable.new(periods.size)
   swimming = lessons.add_at("Ann", "7A", 0)
@@ -95,4 +105,7 @@ fn main() {
   lessons.reopen_slots([2])
   Console.print("{periods[2]} is reopened")
   take_time_off(edit lessons, "Bo", 0)
+
+  trade_periods(edit lessons, 0, 2)
+  trade_periods(edit lessons, 1, 2)
 }

@@ -1,6 +1,6 @@
 import system { FakeLog, FakeStdout }
 
-test "the demo reshuffles, refuses, frees and closes a period, and lets a teacher be away" {
+test "the demo reshuffles, refuses, frees, closes and trades periods, and lets a teacher be away" {
   var stdout = FakeStdout.new()
   code = with Console = edit stdout, Log = FakeLog.new() { main() }
   expect code == 0
@@ -36,6 +36,12 @@ test "the demo reshuffles, refuses, frees and closes a period, and lets a teache
     11:00 is reopened
     Bo is away at 9:00
       Bo and 7C move from 9:00 to 11:00
+    9:00 and 11:00 can't change places: a pair is pinned in one of those slots
+    10:00 and 11:00 change places
+      Bo and 7B move from 10:00 to 11:00
+      Bo and 7C move from 11:00 to 10:00
+      Cy and 7A move from 10:00 to 11:00
+      Ann and 7C move from 10:00 to 11:00
 
     """
 }

@@ -2,7 +2,7 @@
 
 A Stet package that keeps pairs of a left key and a right key in numbered slots, with no key in one slot twice. Teachers meet classes in periods, say, or senders reach receivers in time slots.
 
-If a new pair's keys have no free slot in common, the table makes one. It swaps two slots along the shortest chain of unpinned pairs that will do, and tells you what moved. A key can be marked as away in some slots, and a slot can be closed to everyone.
+If a new pair's keys have no free slot in common, the table makes one. It swaps two slots along the shortest chain of unpinned pairs that will do, and tells you what moved. A key can be marked as away in some slots, a slot can be closed to everyone, and two slots can trade all their pairs.
 
 Add it to your project with `stet add PATH/TO/THIS/FOLDER school/pairslots`, using any scope in place of `school`.
 
@@ -35,7 +35,7 @@ Bo and 7B moved from 1 to 0
 7B has Ann in 1
 ```
 
-demo/main.stet builds a small timetable, frees and closes a period, and gives a teacher time off. Build it with `stet build demo/main.stet -o tmp/demo`.
+demo/main.stet builds a small timetable, frees and closes a period, gives a teacher time off, and trades two periods. Build it with `stet build demo/main.stet -o tmp/demo`.
 
 ## Calls
 A key can be anything that a Map's key can, if it owns its data and can be copied. The same two keys may be paired several times, so each pair has a `PairId`, which it keeps when it moves.
@@ -49,7 +49,8 @@ A slot is *free* for a key if it's open, and the key has no pair there and isn't
 | `remove(id)` | Takes the pair out and returns it, if it's there. | |
 | `pin(id)`, `unpin(id)` | Says whether the pair has to stay in its slot. | `NoSuchPair` |
 | `empty_slot(slot)` | Moves every pair out of the slot, oldest first, or none. Returns the moves. It doesn't close the slot, so emptying another may fill it again. | `no_such_slot`, `pinned(id)`, `stuck(id, reason)` |
-| `close_slots(slots)` | Keeps every pair out of these slots. Those that are there are all taken out, and put back oldest first where `add` would put them, or else nothing changes. Returns the moves. | The same |
+| `trade_slots(a, b)` | Sends every pair in each slot to the other, or none. Returns the moves, oldest pair first. Marks and closed slots stay as they are. | `no_such_slot`, `pinned(id)`, `slot_is_closed(id)`, `left_is_away(id)`, `right_is_away(id)` |
+| `close_slots(slots)` | Keeps every pair out of these slots. Those that are there are all taken out, and put back oldest first where `add` would put them, or else nothing changes. Returns the moves. | The same as `empty_slot` |
 | `mark_left_away(left, slots)`, `mark_right_away(right, slots)` | Does that for one key's pairs. The key needn't have any. | The same |
 | `reopen_slots(slots)`, `lift_left_marks(left, slots)`, `lift_right_marks(right, slots)` | Lets pairs in again, and moves nothing. | `NoSuchSlot` |
 | `closed_slots()`, `left_marks(left)`, `right_marks(right)` | Lists the slots that are closed, or where a key is away, lowest first. | |
@@ -61,7 +62,9 @@ A slot is *free* for a key if it's open, and the key has no pair there and isn't
 
 A `Move` has an `id`, a `from` and a `to`. The moves of one call happen at once, and name each pair at most once. If you mirror them somewhere else, take all those pairs out before you put any back.
 
-If neither key is full and no chain is usable, the reason is `chains_are_pinned` if unpinning everything would give the pair a place, and otherwise `keys_are_away`.
+If neither key is full and no chain is usable, the reason is `chains_are_pinned` if unpinning everything would give the pair a place, and otherwise `keys_are_away`. When emptying, marking or closing finds a pair stuck, the reason is judged on the table as it then stands, with the older pairs where the pins made them go. So a call that's refused because keys are away might succeed with nothing pinned, and one that's refused because of pins might still be refused.
+
+A trade is refused if it would move a pinned pair, or put a pair in a closed slot or where one of its keys is away. It names the oldest pinned pair, or else the oldest that's kept out. It makes no difference which slot is named first. Either or both may be empty, and trading a slot with itself moves nothing.
 
 ## Limits
 - **Ids aren't tied to their table.** Use an id only with the table that gave it out, since in another it may name some other pair. Once a table is copied, the two give out the same new ids.
@@ -76,7 +79,7 @@ If neither key is full and no chain is usable, the reason is `chains_are_pinned`
 - The moves that are returned are exactly the pairs that changed slots, each with its old slot and its new one.
 - A call that's refused leaves every pair, mark and closed slot as it was, and adds none. It gives the reason that NOTES.md and the table above call for.
 - A table gives out no id twice. `ids` and `ids_in` list each of their pairs once, oldest first.
-- Adding with `add`, emptying, marking and closing always finish, and don't panic, unless memory or a table's 2^63 ids run out.
+- Adding with `add`, emptying, trading, marking and closing always finish, and don't panic, unless memory or a table's 2^63 ids run out.
 
 **Adding a pair**
 - With nothing pinned and nobody away, `add` succeeds exactly when each key has some free slot. In any table, it succeeds exactly when a slot is free for both keys or some chain is usable.
@@ -91,6 +94,11 @@ If neither key is full and no chain is usable, the reason is `chains_are_pinned`
 - With nothing pinned and nobody away, it succeeds exactly when the slot exists and each key in it has some free slot.
 - Whatever is pinned elsewhere, an unpinned pair that's alone in its slot can leave if another pair of its keys could be added. If every pair in a slot is unpinned and has a slot that's free for both its keys, they all leave, and no other pair moves.
 
+**Trading two slots**
+- When `trade_slots` succeeds, every pair of each slot is in the other, with its id and its keys. No pair in any other slot moves, and no mark or closed slot changes. Every pair that moved is reported, oldest first.
+- It succeeds exactly when both slots exist, and no pair that would move is pinned or would land in a closed slot or where one of its keys is away.
+- Right after a trade, trading the same two slots again, named in either order, succeeds and puts every pair back where it was.
+
 **Marking and closing**
 - When a call succeeds, just the marks that were asked for are made, or just those slots are closed. The table is the one that comes of taking out the pairs in the way, and putting them back oldest first with their ids, each where `add` would put a new pair of its keys. Nothing else moves.
 - It's only refused if a slot doesn't exist, a pair in the way is pinned, or the pair that it names has no usable chain once the older ones are back.
@@ -103,11 +111,11 @@ If neither key is full and no chain is usable, the reason is `chains_are_pinned`
 ## What's only tested
 - That terms.stet means by a chain what the spec does. tests/model.tests works out the slot, the moves or the refusal of each call on a plain list, which finds chains by flood fill, and the package has to agree.
 - That `add` doesn't follow a long chain when a short one will do, that it stays quick when a few keys have thousands of free slots, and that a key's index is freed with its last pair or mark.
-- That marking a key doesn't look at the whole table, and that closing the lowest slots doesn't slow down the search for room. The other costs below are only measured.
+- That marking a key doesn't look at the whole table, that closing the lowest slots doesn't slow down the search for room, and that a trade of 200,000 pairs stays quick. The other costs below are only measured.
 - The order in which emptying, marking and closing list their moves, and the words of some of the failures, by examples.
 
 ## Speed
-Memory grows with the pairs, marks and closed slots, and not with the number of slots. Lookups, `add_at`, `remove` and pins take constant time on average. `ids`, `ids_in`, `empty_slot` and `close_slots` look at every pair. Emptying, marking and closing also cost an `add` for each pair that has to leave.
+Memory grows with the pairs, marks and closed slots, and not with the number of slots. Lookups, `add_at`, `remove` and pins take constant time on average. `ids`, `ids_in`, `empty_slot` and `close_slots` look at every pair. Emptying, marking and closing also cost an `add` for each pair that has to leave. `trade_slots` looks at every pair once, and then sorts, checks and moves just those in its two slots.
 
 `add` takes time in proportion to the pairs and marks that its two keys have, and to the closed slots that it passes after the lowest open one. If it needs a chain, there are two for each combination of their free slots. It follows them together for as long as they meet the same keys, and none much further than the shortest usable one goes. So it's slowest when there are very many chains, all long and all different. Chains get long as a table fills up, so a spare slot helps. If anyone is away, a refusal takes a second search, to find out whether pins are the reason.
 
@@ -125,3 +133,5 @@ These times are from bench/main.stet, with Int keys, over several runs on a nois
 | Adding a million random pairs to 48 slots, with 40 for each key and each key away in up to four | 2 to 3 s |
 | Marking each of those 25,000 left keys away in one more, or closing the busiest slot | under 0.5 s |
 | Closing the lowest 50,000 slots, with a pair in each | under 0.1 s |
+| Trading two slots among a million pairs, when 2,000 of them move | under 0.01 s |
+| The same when all of them move | under 0.5 s |

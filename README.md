@@ -72,24 +72,27 @@ A trade is refused if it would move a pinned pair, or put a pair in a closed slo
 - **One key with 100,000 pairs may be slow.** Giving one key 20,000 pairs by `add` takes a second, and 200,000 takes two minutes. Its marks count as pairs do. `add_at` has no such cost.
 
 ## What's proved
+A *chain* makes room for a new pair by swapping two slots, one that's free for each of its keys. It starts with the pair that's in the way of either key, which goes to the other slot. If a pair is in that one's way, it changes slots too, and so on.
+
 **Every call**
 - No key is in one slot twice, and a lookup from either side finds just the pairs that are there.
 - No pair is in a closed slot, or where one of its keys is away. A mark lasts until it's lifted, and a slot stays closed until it's reopened.
 - A pinned pair never moves. No pair is lost or changes partners, whatever is done to the others.
 - The moves that are returned are exactly the pairs that changed slots, each with its old slot and its new one.
-- A call that's refused leaves every pair, mark and closed slot as it was, and adds none. It gives the reason that NOTES.md and the table above call for.
-- A table gives out no id twice. `ids` and `ids_in` list each of their pairs once, oldest first.
+- A call that's refused leaves the pairs, marks and closed slots just as they were. It gives the reason that NOTES.md and the table above call for.
+- A table gives out no id twice, but a copy of it can give out the same ones (see Limits).
+- `ids` and `ids_in` list each of their pairs once, oldest first.
 - Adding with `add`, emptying, trading, marking and closing always finish, and don't panic, unless memory or a table's 2^63 ids run out.
 
 **Adding a pair**
 - With nothing pinned and nobody away, `add` succeeds exactly when each key has some free slot. In any table, it succeeds exactly when a slot is free for both keys or some chain is usable.
-- A refusal is put down to pins exactly when the same table with nothing pinned would take the pair.
+- It fails with `chains_are_pinned` exactly when it's refused and the same table with nothing pinned would take the pair.
 - If a slot is free for both keys, it takes the lowest, and nothing moves.
 - Otherwise it swaps two slots along one whole chain, and nothing else moves. That's the shortest usable chain, with ties broken as NOTES.md says. These rules allow only one answer.
-- A pair only moves if one of its keys then meets someone in the slot that it left.
+- No pair is moved for nothing: afterwards, one of its keys has another pair in the slot that it left.
 
 **Emptying a slot**
-- When `empty_slot` succeeds, the slot is empty. The table is the one that comes of moving its pairs out one at a time, oldest first, each to where `add` would put a new pair of its keys. Nothing else moves.
+- When `empty_slot` succeeds, the slot is empty. Its pairs leave one at a time, oldest first, each to where `add` would put a new pair of its keys. Pairs in other slots can move too, but only in the chains that `add` would swap for them.
 - It's only refused if there's no such slot, a pair in it is pinned, or the pair that it names has no usable chain once the older ones have left.
 - With nothing pinned and nobody away, it succeeds exactly when the slot exists and each key in it has some free slot.
 - Whatever is pinned elsewhere, an unpinned pair that's alone in its slot can leave if another pair of its keys could be added. If every pair in a slot is unpinned and has a slot that's free for both its keys, they all leave, and no other pair moves.
@@ -100,13 +103,13 @@ A trade is refused if it would move a pinned pair, or put a pair in a closed slo
 - Right after a trade, trading the same two slots again, named in either order, succeeds and puts every pair back where it was.
 
 **Marking and closing**
-- When a call succeeds, just the marks that were asked for are made, or just those slots are closed. The table is the one that comes of taking out the pairs in the way, and putting them back oldest first with their ids, each where `add` would put a new pair of its keys. Nothing else moves.
+- When a call succeeds, just the marks that were asked for are made, or just those slots are closed. The pairs in the way are all taken out, and put back oldest first with their ids, each where `add` would put a new pair of its keys. Other pairs can move too, but only in the chains that `add` would swap for them.
 - It's only refused if a slot doesn't exist, a pair in the way is pinned, or the pair that it names has no usable chain once the older ones are back.
 - With nothing pinned and nobody away, closing existing slots succeeds exactly when no key has more pairs than there would be open slots.
 - Lifting and reopening succeed exactly when all the slots exist. They change just what was asked, and move nothing.
 - The lists of marks and of closed slots have each of their slots once, lowest first.
 
-**Where the proofs stop.** The code is generic, and the proofs are checked with Int and Text keys. They rest on the definitions of a chain and of the best one in terms.stet. They don't say that the fewest pairs move, which isn't so: a reshuffle that isn't one chain can move fewer.
+**Where the proofs stop.** They cover Int and Text keys. Other keys run the same code, but aren't proved. The proofs rest on the definitions of a chain and of the best one in terms.stet, and say nothing of other reshuffles. One of those may move fewer pairs, or, with pins or marks, find room for a pair that was refused. How long a call takes isn't proved.
 
 ## What's only tested
 - That terms.stet means by a chain what the spec does. tests/model.tests works out the slot, the moves or the refusal of each call on a plain list, which finds chains by flood fill, and the package has to agree.

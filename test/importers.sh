@@ -1,0 +1,66 @@
+#!/bin/bash
+# Releases programs that import the package, each as a user would in a project of their own. The
+# package's own gate and release can pass when theirs don't.
+set -euo pipefail
+
+package=$PWD
+project=$(mktemp -d)
+trap 'rm -rf "$project"' EXIT
+cd "$project"
+stet new . tool empty > log 2>&1
+stet add "$package" school/pairslots > log 2>&1 || { cat log; exit 1; }
+
+# Releases the program on standard input, which has to print what its plain build does.
+ship() {
+  cat > src/main.stet
+  if ! { stet release && stet build -o tmp/main; } > log 2>&1; then
+    echo "$1 doesn't release:"
+    cat log
+    exit 1
+  fi
+
+  out/main > released
+  tmp/main | diff - released || { echo "$1 answers otherwise once it's released"; exit 1; }
+}
+
+printed() { diff <(printf '%s\n' "$@") released; }
+
+awk '/^```/ { inside = ($0 == "```stet"); next } inside' "$package/README.md" | ship "README.md's example"
+printed "Bo and 7B moved from 1 to 0" "7B has Ann in 1"
+
+ship "A program that looks up and trades" <<'END'
+import school/pairslots { PairSlots }
+
+fn main() {
+  var lessons = PairSlots<Text, Text>.new(2)
+  _ = lessons.add_at("Ann", "7A", 0)
+  Console.print(lessons.right_of("Ann", 0) else "nobody")
+  for move in lessons.trade_slots(0, 1) { Console.print("{move.from} to {move.to}") }
+  Console.print(lessons.right_of("Ann", 0) else "nobody")
+  Console.print(lessons.left_of("7A", 1) else "nobody")
+}
+END
+printed "7A" "0 to 1" "nobody" "Ann"
+
+ship "A program with records and variants as keys" <<'END'
+import school/pairslots { Move, PairSlots }
+
+data Teacher { name: Text, number: Int }
+type Class = form(Int, Text) | choir
+
+fn show(moves: [Move]) {
+  for move in moves { Console.print("{move.from} to {move.to}") }
+}
+
+fn main() {
+  ann = Teacher { name: "Ann", number: 1 }
+  class = Class.form(7, "A")
+  var lessons = PairSlots<Teacher, Class>.new(4)
+  Console.print("{lessons.add(ann, class).slot}")
+  show(lessons.empty_slot(0))
+  show(lessons.close_slots([1]))
+  show(lessons.mark_left_away(ann, [0]))
+  show(lessons.mark_right_away(class, [2]))
+}
+END
+printed "0" "0 to 1" "1 to 0" "0 to 2" "2 to 3"

@@ -2,8 +2,6 @@
 
 pub module
 
-must only panic explicitly
-
 import ./bans { Bans, is_lowest_first }
 import ./seats { Seats }
 
@@ -222,6 +220,7 @@ pub fn PairSlots.id_by_right(self, right: Right, slot: Int) -> PairId? { @rights
 // The partner that a left key has in a slot.
 pub fn PairSlots.right_of(self, left: Left, slot: Int) -> read Right? {
   from self
+  claim never panics
   claim every id: PairId {
     if @get(id) is some(pair) and pair.left == left and pair.slot == slot { result == pair.right }
   }
@@ -236,6 +235,7 @@ pub fn PairSlots.right_of(self, left: Left, slot: Int) -> read Right? {
 // The partner that a right key has in a slot.
 pub fn PairSlots.left_of(self, right: Right, slot: Int) -> read Left? {
   from self
+  claim never panics
   claim every id: PairId {
     if @get(id) is some(pair) and pair.right == right and pair.slot == slot { result == pair.left }
   }

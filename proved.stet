@@ -1,5 +1,10 @@
 // Laws that say what must never happen to the package's users, with no mention of chains.
 // This file is only here for its proofs, and users can't import it.
+
+// This covers all the code that these laws run. In pairslots.stet, it would have each user's
+// release prove the package's claims again, for their own keys.
+must only panic explicitly
+
 import ./pairslots { Move, NoRoom, NotEmptied, NotTraded, Pair, PairId, PairSlots, is_oldest_first }
 
 part proofs/harm

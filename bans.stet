@@ -1,14 +1,15 @@
 // Who is kept out of which slots. A mark bans one key from a slot, and closing it bans everyone.
 
-import ./seats { Seats }
+import ./marks { Marks }
+import ./slot_set { SlotSet }
 
 pub type Who<Left, Right> = left(Left) | right(Right) | everyone
 
 // Each ban stands by itself, so reopening a slot lifts no key's mark there.
 pub type Bans<Left: Key + Copy + Owned, Right: Key + Copy + Owned> {
-  lefts: Seats<Left, ()>,
-  rights: Seats<Right, ()>,
-  closed: Set<Int>,
+  pub readonly lefts: Marks<Left>,
+  pub readonly rights: Marks<Right>,
+  pub readonly closed: SlotSet,
   // A search starts here, so that closing the slots whose time has passed doesn't slow it down.
   pub readonly lowest_open: Size,
 }
@@ -19,27 +20,15 @@ pub fn Bans.new() -> Bans<Left, Right> {
   claim every right: Right, slot: Int { not result.is_right_away(right, slot) }
   claim every slot: Int { not result.is_closed(slot) }
 
-  Bans { lefts: Seats.new(), rights: Seats.new(), closed: Set(), lowest_open: 0 }
+  Bans { lefts: Marks.new(), rights: Marks.new(), closed: SlotSet.new(), lowest_open: 0 }
 }
 
-// These borrow a key, where making a Who would copy it. With no bans, they hash nothing.
-pub fn Bans.is_left_away(self, left: Left, slot: Int) -> Bool {
-  not @lefts.is_empty() and @lefts.get(left, slot) is not none
-}
+// These borrow a key, where making a Who would copy it.
+pub fn Bans.is_left_away(self, left: Left, slot: Int) -> Bool { @lefts.has(left, slot) }
 
-pub fn Bans.is_right_away(self, right: Right, slot: Int) -> Bool {
-  not @rights.is_empty() and @rights.get(right, slot) is not none
-}
+pub fn Bans.is_right_away(self, right: Right, slot: Int) -> Bool { @rights.has(right, slot) }
 
-pub fn Bans.is_closed(self, slot: Int) -> Bool { not @closed.is_empty() and @closed.has(slot) }
-
-pub fn Bans.keeps_out_left(self, left: Left, slot: Int) -> Bool {
-  @is_closed(slot) or @is_left_away(left, slot)
-}
-
-pub fn Bans.keeps_out_right(self, right: Right, slot: Int) -> Bool {
-  @is_closed(slot) or @is_right_away(right, slot)
-}
+pub fn Bans.is_closed(self, slot: Int) -> Bool { @closed.has(slot) }
 
 pub fn Bans.is_nobody_away(self) -> Bool { @lefts.is_empty() and @rights.is_empty() }
 
@@ -57,42 +46,44 @@ pub fn Bans.slots(self, who: Who<Left, Right>) -> List<Int> {
   claim is_lowest_first(result)
 
   slots = match who {
-    :left(left) => @lefts.taken_slots(left)
-    :right(right) => @rights.taken_slots(right)
-    :everyone => @closed.keys()
+    :left(left) => @lefts.list(left)
+    :right(right) => @rights.list(right)
+    :everyone => @closed.list()
   }
 
   slots.sorted()
 }
 
 pub fn Bans.add(edit self, who: Who<Left, Right>, slots: [Int]) {
+  proved require every slot in slots { 0 <= slot < 1 << 56 }
   claim @has_set(old self, who, slots, true)
 
   for at, slot in slots {
     invariant @has_set(old self, who, slots[..at], true)
 
     match who {
-      :left(left) => @lefts.put(left, slot, ())
-      :right(right) => @rights.put(right, slot, ())
+      :left(left) => @lefts.add(left, slot)
+      :right(right) => @rights.add(right, slot)
       :everyone => @closed.add(slot)
     }
   }
 
-  while @lowest_open < @closed.size and @closed.has(@lowest_open) { @lowest_open += 1 }
+  @lowest_open = @closed.skip(@lowest_open)
 }
 
 pub fn Bans.lift(edit self, who: Who<Left, Right>, slots: [Int]) {
+  proved require every slot in slots { 0 <= slot < 1 << 56 }
   claim @has_set(old self, who, slots, false)
 
   for at, slot in slots {
     invariant @has_set(old self, who, slots[..at], false)
 
     match who {
-      :left(left) => @lefts.clear(left, slot)
-      :right(right) => @rights.clear(right, slot)
+      :left(left) => @lefts.remove(left, slot)
+      :right(right) => @rights.remove(right, slot)
       :everyone => {
-        @closed.swap_remove(slot)
-        if 0 <= slot < @lowest_open { @lowest_open = slot }
+        @closed.remove(slot)
+        if slot < @lowest_open { @lowest_open = slot }
       }
     }
   }

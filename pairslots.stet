@@ -3,7 +3,9 @@
 pub module
 
 import ./bans { Bans, is_lowest_first }
+import ./openings { Openings }
 import ./seats { Seats }
+import ./slot_set { SlotSet }
 
 part banning, journeys, moving, room, search, terms, trading
 part proofs/chains, proofs/bundles, proofs/shortest, proofs/one_answer

@@ -30,20 +30,18 @@ fn PairSlots.find_room(self, left: Left, right: Right) -> Room fails NoRoom {
   claim if fails NoRoom.chains_are_pinned { not @has_no_pins() }
   claim if fails NoRoom.keys_are_away { not @is_nobody_away() }
 
-  start = @bans.lowest_open
-  common = @lefts.first_free_with(left, @rights, right, start, @slot_count, slot => {
-    @bans.keeps_out_left(left, slot) or @bans.keeps_out_right(right, slot)
-  })
+  lefts = @openings(@lefts.row(left), @bans.lefts.row(left))
+  rights = @openings(@rights.row(right), @bans.rights.row(right))
+  if lefts.first_with(rights, @bans.lowest_open) is some(slot) { return Room { slot, moves: [] } }
 
-  if common is some(slot) { return Room { slot, moves: [] } }
+  // If one key is full, the other's free slots aren't listed, since there may be very many.
+  lowest_left = lefts.first_from(0) else fail :left_is_full
+  lowest_right = rights.first_from(0) else fail :right_is_full
 
-  // No slot is free for both, so there are no more slots to look at than pairs and bans.
-  left_slots = @lefts.free_slots(left, start, @slot_count, slot => @bans.keeps_out_left(left, slot))
-  right_slots =
-    @rights.free_slots(right, start, @slot_count, slot => @bans.keeps_out_right(right, slot))
-  if left_slots.is_empty() { fail :left_is_full }
-  if right_slots.is_empty() { fail :right_is_full }
-
+  // No slot is free for both, so there are no more slots to list than the keys have pairs and
+  // marks.
+  left_slots = lefts.list_from(lowest_left)
+  right_slots = rights.list_from(lowest_right)
   starts = @first_bundles(left, right, left_slots, right_slots)
   if @search(proof_only(left), proof_only(right), starts, :respected) is some(chain) {
     return @room_by(left, right, chain)
@@ -59,6 +57,14 @@ fn PairSlots.find_room(self, left: Left, right: Right) -> Room fails NoRoom {
   }
 
   fail :keys_are_away
+}
+
+fn PairSlots.openings(
+  self,
+  taken: read Map<Int, PairId>?,
+  marks: read SlotSet?,
+) -> Openings<PairId> {
+  Openings { slot_count: @slot_count, taken, marks, closed: @bans.closed }
 }
 
 // The best usable chain, if there's one.

@@ -6,7 +6,9 @@
 const first_leaf = 1 << 57
 
 // No table has a slot beyond this leaf, so a run never reaches the tree's right edge.
-const last_leaf = first_leaf + (1 << 56)
+const last_leaf = first_leaf + (1 << 56) - 1
+
+pub type Slot = Int where 0 <= it < 1 << 56
 
 pub type SlotSet { nodes: Set<Int> }
   claim every node in @nodes { is_full(@nodes, node) }
@@ -21,7 +23,7 @@ pub fn SlotSet.is_empty(self) -> Bool { @nodes.is_empty() }
 
 // An empty set hashes nothing.
 pub fn SlotSet.has(self, slot: Int) -> Bool {
-  not @is_empty() and 0 <= slot <= 1 << 56 and @nodes.has(first_leaf + slot)
+  not @is_empty() and 0 <= slot < 1 << 56 and @nodes.has(first_leaf + slot)
 }
 
 // In no particular order.
@@ -32,7 +34,7 @@ pub fn SlotSet.list(self) -> List<Int> {
   @nodes.keys().filter(node => node >= first_leaf).map(leaf => leaf - first_leaf)
 }
 
-pub fn SlotSet.add(edit self, slot: Size) {
+pub fn SlotSet.add(edit self, slot: Slot) {
   claim every other: Int { @has(other) == (other == slot or (old self).has(other)) }
 
   var node = first_leaf + slot
@@ -48,7 +50,7 @@ pub fn SlotSet.add(edit self, slot: Size) {
   }
 }
 
-pub fn SlotSet.remove(edit self, slot: Size) {
+pub fn SlotSet.remove(edit self, slot: Slot) {
   claim every other: Int { @has(other) == (other != slot and (old self).has(other)) }
 
   var node = first_leaf + slot
@@ -67,18 +69,19 @@ pub fn SlotSet.remove(edit self, slot: Size) {
 }
 
 // Steps over the run of members that starts at `start`, if there's one.
-pub fn SlotSet.skip(self, start: Int) -> Int {
+pub fn SlotSet.skip(self, start: Size) -> Size {
   claim never panics
   claim terminates
   claim result >= start and (result > start) == @has(start)
   claim every slot in start..result { @has(slot) }
 
   if not @has(start) { return start }
+  if not @has(start + 1) { return start + 1 }
 
   // It passes ever larger nodes until one has a gap, and then goes down to that.
-  var node = first_leaf + start
+  var node = first_leaf + start + 2
   while @nodes.has(node) {
-    invariant node == first_leaf + start or @has_passed(start, node)
+    invariant @has_passed(start, node)
     decreases last_leaf + 1 - lowest_leaf(node)
 
     proof @holds_all_below(node)

@@ -9,7 +9,7 @@ test "a run is stepped over to its very end, from anywhere in it" {
   end = start + each(0, 1, 2, 24, 255, 256, 300)
   set = set_of(start, end)
   for slot in start..=end { expect set.skip(slot) == end }
-  expect set.skip(start - 1) == start - 1
+  if start > 0 { expect set.skip(start - 1) == start - 1 }
 }
 
 type Edit = add(u8, u8) | remove(u8)
@@ -30,7 +30,7 @@ test "any edits agree with a plain set, and leave no node behind" (edits: List<E
   }
 
   var gap = 256
-  for slot in reverse -1..256 {
+  for slot in reverse 0..256 {
     if not plain.has(slot) { gap = slot }
     expect set.has(slot) == plain.has(slot) and set.skip(slot) == gap
   }

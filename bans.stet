@@ -55,7 +55,7 @@ pub fn Bans.slots(self, who: Who<Left, Right>) -> List<Int> {
 }
 
 pub fn Bans.add(edit self, who: Who<Left, Right>, slots: [Int]) {
-  proved require every slot in slots { 0 <= slot < 1 << 56 }
+  require slots.all(slot => 0 <= slot < 1 << 56)
   claim @has_set(old self, who, slots, true)
 
   for at, slot in slots {
@@ -72,7 +72,7 @@ pub fn Bans.add(edit self, who: Who<Left, Right>, slots: [Int]) {
 }
 
 pub fn Bans.lift(edit self, who: Who<Left, Right>, slots: [Int]) {
-  proved require every slot in slots { 0 <= slot < 1 << 56 }
+  require slots.all(slot => 0 <= slot < 1 << 56)
   claim @has_set(old self, who, slots, false)
 
   for at, slot in slots {

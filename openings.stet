@@ -47,7 +47,7 @@ pub fn Openings.first_from(self, start: Size) -> Size? {
 
 // The lowest that both keys have, and that isn't below `start`.
 pub fn Openings.first_with(self, other: Openings<V>, start: Size) -> Size? {
-  proved require other.slot_count == @slot_count
+  require other.slot_count == @slot_count
   claim never allocates
   claim if result is some(slot) { @has(slot) and other.has(slot) }
   claim every slot in start..(result else @slot_count) { not (@has(slot) and other.has(slot)) }

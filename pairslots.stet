@@ -7,8 +7,8 @@ import ./openings { Openings }
 import ./seats { Seats }
 import ./slot_set { SlotSet }
 
-part banning, journeys, moving, room, search, terms, trading
-part proofs/chains, proofs/bundles, proofs/shortest, proofs/one_answer
+part banning, journeys, moving, reach, room, search, terms, trading
+part proofs/chains, proofs/bundles, proofs/shortest, proofs/one_answer, proofs/hemmed_in
 part proofs/emptying, proofs/free_slots, proofs/reasons, proofs/putting_back, proofs/counting
 
 // Names one pair, wherever it moves. A table never gives out an id twice, but nothing ties an id to

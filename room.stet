@@ -42,17 +42,15 @@ fn PairSlots.find_room(self, left: Left, right: Right) -> Room fails NoRoom {
   // marks.
   left_slots = lefts.list_from(lowest_left)
   right_slots = rights.list_from(lowest_right)
-  starts = @first_bundles(left, right, left_slots, right_slots)
-  if @search(proof_only(left), proof_only(right), starts, :respected) is some(chain) {
+  proof @a_chain_ends_unless_keys_are_away(left, right)
+  if @search(left, right, left_slots, right_slots, :respected) is some(chain) {
     return @room_by(left, right, chain)
   }
 
-  proof @a_chain_ends_unless_keys_are_away(left, right)
   proof @no_pins_are_as_good_as_ignored(left, right)
 
   // Pins are only to blame if there'd be a chain without them, as there always is if nobody's away.
-  if @bans.is_nobody_away()
-      or @search(proof_only(left), proof_only(right), starts, :ignored) is not none {
+  if @bans.is_nobody_away() or @search(left, right, left_slots, right_slots, :ignored) is not none {
     fail :chains_are_pinned
   }
 
@@ -67,36 +65,49 @@ fn PairSlots.openings(
   Openings { slot_count: @slot_count, taken, marks, closed: @bans.closed }
 }
 
-// The best usable chain, if there's one.
+// The best usable chain, if there's one. It fails if it finds that marks alone stop them all.
 fn PairSlots.search(
   self,
-  left: ProofOnly<Left>,
-  right: ProofOnly<Right>,
-  starts: [Bundle<Left, Right>],
+  left: Left,
+  right: Right,
+  left_slots: [Int],
+  right_slots: [Int],
   pins: Pins,
-) -> Chain? {
-  proved require @has_no_open_slot(left, right) and @are_starts(left, right, starts, pins)
-  claim if result is some(chain) {
+) -> Chain? fails NoRoom {
+  proved require @has_no_open_slot(left, right)
+    and @lists_free_slots(left, right, left_slots, right_slots)
+  claim if fails reason {
+    reason is :keys_are_away and not @has_unpinned_chain(left, right)
+  }
+
+  claim if succeeds and result is some(chain) {
     @is_best_chain(left, right, chain, pins) and @has_chain_with(left, right, chain.length, pins)
   }
 
   claim every length: Int {
     if @has_chain_with(left, right, length, pins) {
-      result is some(chain) and chain.length <= length
+      succeeds and result is some(chain) and chain.length <= length
     }
   }
 
+  starts = @first_bundles(left, right, left_slots, right_slots)
+
   // The limit doubles, so that no chain is followed much further than the shortest one goes.
-  var limit = 1
+  var limit = 1, looks = 0
   loop {
     decreases max(@pairs.size + 1 - limit, 0)
 
-    best = @best_chain(left, right, starts, limit, pins)
+    best = @best_chain(proof_only(left), proof_only(right), starts, limit, pins, edit looks)
     proof @search_is_complete(left, right, best, limit, pins)
     match best {
       :usable(chain) => return chain
       :too_long => limit *= 2
       :blocked => return none
+    }
+
+    most_keys = @keys_worth_visiting(looks, left_slots.size + right_slots.size)
+    if most_keys > 0 and @is_hemmed_in(left, right, left_slots, right_slots, most_keys) {
+      fail :keys_are_away
     }
   }
 }

@@ -37,15 +37,15 @@ fn PairSlots.first_bundles(
   self,
   left: Left,
   right: Right,
-  take left_slots: List<Int>,
-  take right_slots: List<Int>,
+  left_slots: [Int],
+  right_slots: [Int],
 ) -> List<Bundle<Left, Right>> {
   proved require @lists_free_slots(left, right, left_slots, right_slots)
   claim every pins: Pins { @are_starts(left, right, result, pins) }
 
-  rights = Frozen.of(right_slots)
-  higher = Frozen.of(left_slots.split_off(1))
-  on_top = @bundles_from_both(left, right, Frozen.of(left_slots), rights)
+  rights = Frozen.of(copy right_slots)
+  higher = Frozen.of(copy left_slots[1..])
+  on_top = @bundles_from_both(left, right, Frozen.of(copy left_slots[..1]), rights)
   if higher.is_empty() { return on_top }
   @bundles_from_both(left, right, higher, rights) + on_top
 }
@@ -77,6 +77,7 @@ fn PairSlots.bundles_from_both(
 }
 
 // Follows the chains for at most `limit` pairs. It goes depth first, so that few bundles wait.
+// `looks` counts the seats that it tries.
 fn PairSlots.best_chain(
   self,
   left: ProofOnly<Left>,
@@ -84,6 +85,7 @@ fn PairSlots.best_chain(
   starts: [Bundle<Left, Right>],
   limit: Int,
   pins: Pins,
+  edit looks: Int,
 ) -> Outcome {
   proved require limit >= 1 and @are_starts(left, right, starts, pins)
   claim @is_sound(left, right, result, limit, pins)
@@ -93,6 +95,7 @@ fn PairSlots.best_chain(
   while not waiting.is_empty() {
     decreases work_left(waiting, limit)
 
+    looks = looks.saturating_add(waiting[waiting.size - 1].slots.size)
     @advance(left, right, edit best, edit waiting, limit, pins)
   }
 

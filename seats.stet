@@ -10,6 +10,9 @@ pub fn Seats.new() -> Seats<K, V> {
   Seats { rows: Map() }
 }
 
+// The number of keys that have a seat.
+pub fn Seats.key_count(self) -> Size { @rows.size }
+
 pub fn Seats.get(self, key: K, slot: Int) -> V? {
   claim never allocates
 

@@ -37,8 +37,27 @@ fn add_after_a_day_away() -> Bool {
   slots(0, 20_000).all(sender => table.add(sender, 0).slot == 86_400 + sender)
 }
 
+// Every key has just as many free slots as it asks for pairs.
+fn fill_a_frame() -> Bool {
+  var frame = Table.new(1124), refused = 0
+  for key in 0..64 {
+    _ = frame.mark_left_away(key, slots(37 * key * key % 1024, 100))
+    _ = frame.mark_right_away(key, slots((91 * key * key + 500) % 1024, 100))
+  }
+
+  for at in 0..64 * 64 * 16 {
+    _ = frame.add(at / 1024, at / 16 % 64) catch :keys_are_away {
+      refused += 1
+      continue
+    }
+  }
+
+  frame.size() == 63_465 and refused == 2071
+}
+
 fn main() {
   timed("closing 100,000 slots above a pinned pair, with an add after each", close_as_time_passes)
   timed("100,000 pairs on both sides of 86,400 closed slots", add_around_a_closed_day)
   timed("20,000 pairs for a key that's away in the first 86,400 slots", add_after_a_day_away)
+  timed("a full frame of 64 keys a side, each away in 100 of 1,124 slots", fill_a_frame)
 }

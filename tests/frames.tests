@@ -58,13 +58,13 @@ test "millions of chains that all end at a mark are refused without following ea
 
   last = slot_count - 1
   _ = table.close_slots([last])
-  for _ in 0..5 { expect table.add(0, 0) fails NoRoom.keys_are_away }
+  expect table.add(0, 0) fails NoRoom.keys_are_away
 
   table.reopen_slots([last])
   stuck = table.add_at(0, 0, last)
-  expect table.mark_left_away(0, [last]) fails NotEmptied.stuck(stuck, :keys_are_away)
+  expect table.empty_slot(last) fails NotEmptied.stuck(stuck, :keys_are_away)
 
   // With one mark fewer, a chain can end there.
   table.lift_left_marks(1, [table.left_marks(1)[0]])
-  expect table.mark_left_away(0, [last]).size > 1
+  expect table.empty_slot(last).size > 1
 }

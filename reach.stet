@@ -1,0 +1,78 @@
+// Shows that no chain is usable, without following each one.
+//
+// A chain has to end at a key that's free in one of its two slots. In a full table with marks,
+// there's often no such key, and then millions of chains may each go a long way to find a mark. But
+// they all pass through the same few keys, so it's quicker to look at those.
+
+part of pairslots
+
+// How many keys `is_hemmed_in` should visit, once a search has made this many looks. That may come
+// to nothing, so it only gets a small share of the time, unless a few times as much would finish
+// it.
+fn PairSlots.keys_worth_visiting(self, looks: Int, looks_for_each: Int) -> Int {
+  proved require looks_for_each > 0
+
+  if @bans.is_nobody_away() { return 0 }  // Then every chain has an end.
+  paid_for = looks / looks_for_each
+  all = @lefts.key_count() + @rights.key_count() + 2
+  if all / 8 <= paid_for { all } else { paid_for / 8 }
+}
+
+// Whether no chain could end, even with nothing pinned. It visits each key that can be reached by
+// any mix of the free slots, and gives up with false rather than visit more than `most_keys`.
+fn PairSlots.is_hemmed_in(
+  self,
+  left: Left,
+  right: Right,
+  left_slots: [Int],
+  right_slots: [Int],
+  most_keys: Int,
+) -> Bool {
+  proved require @lists_free_slots(left, right, left_slots, right_slots)
+  claim every length: Int, pins: Pins {
+    if result { not @has_chain_with(left, right, length, pins) }
+  }
+
+  var tips = Set<Tip<Left, Right>>(), done = 0
+  tips.add(:left(left))
+  tips.add(:right(right))
+  while done < tips.size {
+    invariant tips.has(:left(left)) and tips.has(:right(right)) and 0 <= done <= tips.size
+    invariant every at in 0..done { @leads_into(tips.key_at(at), left_slots, right_slots, tips) }
+    decreases max(most_keys - done, 0)
+
+    tip = tips.key_at(done)
+    slots = if tip is :left(_) { right_slots } else { left_slots }
+    if done >= most_keys or not @visit(tip, slots, edit tips) { return false }
+    done += 1
+  }
+
+  proof @no_chain_gets_out(left, right, left_slots, right_slots, tips)
+  true
+}
+
+// Adds a key's partners in these slots, or returns false if it's free in one of them.
+fn PairSlots.visit(
+  self,
+  tip: Tip<Left, Right>,
+  slots: [Int],
+  edit tips: Set<Tip<Left, Right>>,
+) -> Bool {
+  claim has_grown(tips, old tips)
+  claim if result {
+    every slot in slots { @stays_within(tip, slot, tips) }
+  }
+
+  for at, slot in slots {
+    invariant has_grown(tips, old tips)
+    invariant every done in slots[..at] { @stays_within(tip, done, tips) }
+
+    if @next_tip(tip, slot, :ignored) is some(next) {
+      tips.add(next)
+    } else if not @is_away(tip, slot) {
+      return false
+    }
+  }
+
+  true
+}

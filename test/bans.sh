@@ -1,0 +1,7 @@
+#!/bin/bash
+# Runs the largest tables with marks and closed slots through an optimized build, which checks its
+# own answers.
+set -e
+
+stet build bench/bans.stet -o tmp/bans
+tmp/bans

@@ -217,7 +217,19 @@ fn PairSlots.split(self, bundle: Bundle<Left, Right>, pins: Pins) -> List<Bundle
     if @next_tip(bundle.tip, slot, pins) is some(tip) { groups.get_or_insert(tip, []).push(slot) }
   }
 
-  var parts = groups.map((tip, slots) => bundle.next(tip, Frozen.of(slots)))
+  // With `map` here, a release that proves this for a user's keys fails on that function's claims.
+  var parts = List<Bundle<Left, Right>>()
+  for tip, slots in groups {
+    invariant every next in parts { @is_part(bundle, next, pins) }
+    invariant every slot in bundle.slots.value {
+      if @next_tip(bundle.tip, slot, pins) is some(key) {
+        _rest.has(key) or any next in parts { next.other_slots.has(slot) }
+      }
+    }
+
+    parts.push(bundle.next(tip, Frozen.of(slots)))
+  }
+
   parts.reverse()
   parts
 }

@@ -132,7 +132,15 @@ proof fn PairSlots.chain_links_back(self, route: Route, moves: [Move]) {
   require @is_route(route), @is_path(route, moves, none, :respected)
   claim every i in 1..moves.size {
     @before(moves[i].id, route.left_free, route.right_free) == moves[i - 1].id
+  } by {
+    @before_undoes_after(route, moves[i - 1].id, moves[i].id)
   }
+}
+
+proof fn PairSlots.before_undoes_after(self, route: Route, id: PairId, next: PairId) {
+  require route.left_free != route.right_free, @is_on(route, id)
+  require @after(id, route.left_free, route.right_free) == next
+  claim @before(next, route.left_free, route.right_free) == id and @is_on(route, next)
 }
 
 // Each pair's new seats are those of its two neighbors in the chain, which move too.

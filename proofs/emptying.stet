@@ -86,6 +86,7 @@ proof fn PairSlots.one_more_moves_out(
   at: Int,
   moves: List<Move>,
 ) {
+  require moves.size <= 1 << 48  // An `any` only covers the lists that code could hold.
   require 0 <= at < ids.size
   require before.has_moved_out_each(start, ids[..at]), @has_moved_out(before, ids[at], moves)
   claim @has_moved_out_each(start, ids[..at + 1])

@@ -66,6 +66,7 @@ proof fn PairSlots.one_more_is_put_back(
   at: Int,
   chain: List<Move>,
 ) {
+  require chain.size <= 1 << 48  // An `any` only covers the lists that code could hold.
   require 0 <= at < ids.size, before.has_put_back_each(start, who, slots, ids[..at])
   require start.get(ids[at]) is some(pair) and @has_put_back(before, ids[at], pair, chain)
   claim @has_put_back_each(start, who, slots, ids[..at + 1])

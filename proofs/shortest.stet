@@ -60,7 +60,13 @@ proof fn PairSlots.path_leaves_a_pair(self, route: Route, moves: [Move], next: P
   require @is_route(route), @is_path(route, moves, next, pins)
   claim moves.size < @pairs.size and not is_moved(moves, next)
 
-  prove not is_moved(moves, next) and @get(next) is not none
+  // The pair before it is the last of the path, and so can't be before an earlier one too.
+  prove every i in 0..moves.size { moves[i].id != next } by {
+    @before_undoes_after(route, moves[moves.size - 1].id, next)
+    if i > 0 { @before_undoes_after(route, moves[i - 1].id, moves[i].id) }
+  }
+
+  prove @get(next) is not none
 
   longer = moves + [Move { id: next, from: 0, to: 0 }]
   prove moves_each_once(longer)

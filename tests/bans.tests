@@ -166,6 +166,31 @@ test "a refusal to mark lifts no mark that was there already" {
   expect table.right_marks("7A") == [1] and table == before
 }
 
+test "marking two slots at once can be refused where one at a time succeeds" {
+  var table = Table.new(3)
+  ann = table.add_at("Ann", "7A", 0)
+  cy = table.add_at("Cy", "7A", 1)
+  bo = table.add_at("Bo", "7A", 2)
+  _ = table.mark_left_away("Bo", [0])
+  expect table.mark_left_away("Ann", [0, 1]) fails NotEmptied.stuck(ann, :keys_are_away)
+
+  for slot in [0, 1] { _ = table.mark_left_away("Ann", [slot]) }
+  expect table.ids_in(0) == [cy] and table.ids_in(1) == [bo] and table.ids_in(2) == [ann]
+}
+
+test "marking two slots at once can succeed where one at a time is refused" {
+  var table = Table.new(3)
+  ann = table.add_at("Ann", "7A", 0)
+  _ = table.add_at("Cy", "7A", 1)
+  bo = table.add_at("Bo", "7A", 2)
+  _ = table.mark_left_away("Bo", [1])
+  var at_once = copy table
+  expect at_once.mark_left_away("Ann", [0, 1]) == [moved(bo, 2, 0), moved(ann, 0, 2)]
+
+  _ = table.mark_left_away("Ann", [0])
+  expect table.mark_left_away("Ann", [1]) fails NotEmptied.stuck(ann, :keys_are_away)
+}
+
 // The test would run out of time if a mark, or its refusal, looked at or copied the whole table.
 test "marking a key costs nothing for the other keys' pairs" {
   var table = PairSlots<Int, Int>.new(2)

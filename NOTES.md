@@ -1,7 +1,7 @@
 # Notes
 
 ## Open questions
-1. What should a trade do with a pair that can't go? The ticket sends every pair across, but rule 3 keeps a pinned pair in its slot, and rule 10 keeps a pair out of a closed slot and of one where its key is away. Today the rules win: the whole trade is refused, and the refusal names the pair. With Ann–7A in 0, trading 0 and 1 is refused if that pair is pinned, if 1 is closed, or if Ann or 7A is away in 1. The alternative is to let pinned pairs travel with their slot, which would change rule 3.
+None.
 
 ## Rules that must always hold
 A slot is *free* for a key if it's open, and the key has no pair there and isn't away. A key with no free slot is *full*. A chain is *usable* if it has no pinned pair, and would put no pair where one of its keys is away. A slot where a key is away can't be freed for it.
@@ -23,6 +23,7 @@ A slot is *free* for a key if it's open, and the key has no pair there and isn't
 11. With nothing pinned and nobody away, closing existing slots succeeds exactly when no key has more pairs than there would be open slots.
 12. A trade sends every pair in each of its two slots to the other, all at once, with its id and its keys. It moves no pair in any other slot, reports every pair that it moves, and changes no mark or closed slot.
 13. Right after a trade, trading the same two slots again puts every pair back where it was.
+14. A program that imports the package can be released, and then answers as its plain build does.
 
 ## Other rules
 - Of equally short chains, the one with the left key's lowest free slot wins, then the one with the right key's lowest, and then the one that starts at the right key.
@@ -40,5 +41,6 @@ A slot is *free* for a key if it's open, and the key has no pair there and isn't
 - When a key is marked away, the slot that its pair left is free for the partner.
 - Emptying a closed slot succeeds with no moves.
 - A trade reports its moves oldest pair first. Its moves, or its refusal, are the same whichever slot is named first. It costs one look at every pair, and its moves.
+- One pair that can't go refuses a whole trade. A pinned pair doesn't travel with its slot.
 - A trade is refused first for a slot that doesn't exist, then for the oldest pinned pair in either slot, and then for the oldest pair that can't be in the other slot. For that pair, a closed slot comes first, then its left key being away, and then its right.
 - A trade that has no pair to move succeeds if its slots exist. So any slot can be traded with itself, even with pinned pairs, and a closed slot can be traded with an empty one.

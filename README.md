@@ -4,7 +4,7 @@ A Stet package that keeps pairs of a left key and a right key in numbered slots,
 
 If a new pair's keys have no free slot in common, the table makes one. It swaps two slots along the shortest chain of unpinned pairs that will do, and tells you what moved. A key can be marked as away in some slots, a slot can be closed to everyone, and two slots can trade all their pairs.
 
-Add it to your project with `stet add PATH/TO/THIS/FOLDER school/pairslots`, using any scope in place of `school`.
+Add it to your project with `stet add PATH/TO/THIS/FOLDER school/pairslots`, using any scope in place of `school`. Your program is then built and released as any other is.
 
 ```stet
 import school/pairslots { PairSlots }
@@ -69,7 +69,11 @@ A trade is refused if it would move a pinned pair, or put a pair in a closed slo
 ## Limits
 - **Ids aren't tied to their table.** Use an id only with the table that gave it out, since in another it may name some other pair. Once a table is copied, the two give out the same new ids.
 - **One chain is swapped for each pair that's placed.** Every chain is tried that starts at either key and swaps one free slot of each. But with pins or marks, adding, emptying, marking and closing may refuse where a larger reshuffle, or another order, would have worked.
-- **One key with 100,000 pairs may be slow.** Giving one key 20,000 pairs by `add` takes a second, and 200,000 takes two minutes. Its marks count as pairs do. `add_at` has no such cost.
+- **Marking or closing several slots at once may be refused where one at a time succeeds, and the other way round.** Take three slots, Ann–7A in 0, Cy–7A in 1 and Bo–7A in 2. If Bo is away in 0, marking Ann away in `[0, 1]` is refused, but marking her in `[0]` and then in `[1]` succeeds. If Bo is away in 1 instead, it's the reverse.
+- **One key with 100,000 pairs may be slow.** Giving one key 20,000 pairs by `add` takes a second, and 200,000 takes two minutes. A run of its marks, or of closed slots, costs about as much as a few pairs however long it is, but scattered ones each count as a pair does. `add_at` has no such cost.
+- **A pair that needs a chain costs a look at every free slot of its keys.** So if one key is away for 100,000 slots in which the other is free, and they have no free slot in common, each such `add` takes milliseconds.
+- **If your program has a claim of its own, its release takes about a minute.** Stet then proves much of this package again, for your keys. No kind of key is known to fail. A program with no claims releases in seconds.
+- **A program that says `must not panic` can't add pairs,** since that panics once a table's 2^63 ids run out. `must only panic explicitly` is no problem.
 
 ## What's proved
 A *chain* makes room for a new pair by swapping two slots, one that's free for each of its keys. It starts with the pair that's in the way of either key, which goes to the other slot. If a pair is in that one's way, it changes slots too, and so on.
@@ -109,32 +113,37 @@ A *chain* makes room for a new pair by swapping two slots, one that's free for e
 - Lifting and reopening succeed exactly when all the slots exist. They change just what was asked, and move nothing.
 - The lists of marks and of closed slots have each of their slots once, lowest first.
 
-**Where the proofs stop.** They cover Int and Text keys. Other keys run the same code, but aren't proved. The proofs rest on the definitions of a chain and of the best one in terms.stet, and say nothing of other reshuffles. One of those may move fewer pairs, or, with pins or marks, find room for a pair that was refused. How long a call takes isn't proved.
+**Where the proofs stop.** They cover Int and Text keys. Other keys run the same code, but aren't proved here. The proofs rest on the definitions of a chain and of the best one in terms.stet, and say nothing of other reshuffles. One of those may move fewer pairs, or, with pins or marks, find room for a pair that was refused. How long a call takes isn't proved.
 
 ## What's only tested
 - That terms.stet means by a chain what the spec does. tests/model.tests works out the slot, the moves or the refusal of each call on a plain list, which finds chains by flood fill, and the package has to agree.
 - That `add` doesn't follow a long chain when a short one will do, that it stays quick when a few keys have thousands of free slots, and that a key's index is freed with its last pair or mark.
-- That marking a key doesn't look at the whole table, that closing the lowest slots doesn't slow down the search for room, and that a trade of 200,000 pairs stays quick. The other costs below are only measured.
+- That marking a key doesn't look at the whole table, that long runs of marks and closed slots don't slow down the search for a free slot, that a pair is soon refused when no key that its chains come to is free, and that a trade of 200,000 pairs stays quick. The other costs below are only measured.
+- That a program which imports the package can be released, and then answers as its plain build does. test/importers.sh tries each call, and numbers, texts, records, variants and tuples as keys on either side. slow/importers_with_claims.sh does that for programs with claims of their own. It takes up to ten minutes and `stet test` doesn't run it, so run it after changing the code or a proof.
 - The order in which emptying, marking and closing list their moves, and the words of some of the failures, by examples.
 
 ## Speed
 Memory grows with the pairs, marks and closed slots, and not with the number of slots. Lookups, `add_at`, `remove` and pins take constant time on average. `ids`, `ids_in`, `empty_slot` and `close_slots` look at every pair. Emptying, marking and closing also cost an `add` for each pair that has to leave. `trade_slots` looks at every pair once, and then sorts, checks and moves just those in its two slots.
 
-`add` takes time in proportion to the pairs and marks that its two keys have, and to the closed slots that it passes after the lowest open one. If it needs a chain, there are two for each combination of their free slots. It follows them together for as long as they meet the same keys, and none much further than the shortest usable one goes. So it's slowest when there are very many chains, all long and all different. Chains get long as a table fills up, so a spare slot helps. If anyone is away, a refusal takes a second search, to find out whether pins are the reason.
+`add` takes time in proportion to the pairs that its two keys have, and to the runs of marks and of closed slots that it passes. If it needs a chain, it lists their free slots, and there are two chains for each combination of those. It follows them together for as long as they meet the same keys, and none much further than the shortest usable one goes. So it's slowest when there are very many chains, all long and all different. Chains get long as a table fills up, so a spare slot helps. If anyone is away, it also visits the keys that the chains could come to, and refuses the pair early if none of them is free to end one. Any other refusal then takes a second search, to find out whether pins are the reason.
 
-These times are from bench/main.stet, with Int keys, over several runs on a noisy machine. It peaks at about 300 MB.
+These times are from bench/main.stet and bench/bans.stet, with Int keys, over several runs on a noisy machine. The first peaks at about 300 MB.
 
 | Work | Time |
 |-|-|
 | Adding a million random pairs that fill every key's 40 slots | 12 to 20 s |
 | The same pairs with 41 slots | 2 to 3 s |
 | Emptying the busiest of those 41 slots | 13 to 22 s |
-| Adding a million random pairs that fill every key's 1,000 slots | 14 to 18 s |
-| Five senders that each reach five receivers 2,000 times, in order, in 10,000 slots | about 3 s |
+| Adding a million random pairs that fill every key's 1,000 slots | 10 to 18 s |
+| Five senders that each reach five receivers 2,000 times, in order, in 10,000 slots | 3 to 7 s |
 | Pairing one key with 20,000 others. Twice as many take four times as long | about 1 s |
 | One refusal, with two million pinned chains | under 0.1 s |
 | Adding a million random pairs to 48 slots, with 40 for each key and each key away in up to four | 2 to 3 s |
 | Marking each of those 25,000 left keys away in one more, or closing the busiest slot | under 0.5 s |
 | Closing the lowest 50,000 slots, with a pair in each | under 0.1 s |
-| Trading two slots among a million pairs, when 2,000 of them move | under 0.01 s |
-| The same when all of them move | under 0.5 s |
+| Closing 100,000 slots one by one above a pinned pair, with an `add` after each | about 0.1 s |
+| Adding 100,000 pairs on both sides of 86,400 closed slots | about 0.1 s |
+| Pairing one key with 20,000 others, when it's away in the first 86,400 slots | 1 to 2 s |
+| Filling 1,124 slots with 64 keys a side that are each away in 100, with 2,071 refusals | 20 to 25 s |
+| Trading two slots among a million pairs, when 2,000 of them move | about 0.01 s |
+| The same when all of them move | about 0.5 s |

@@ -29,6 +29,7 @@ fn add_around_a_closed_day() -> Bool {
   _ = table.close_slots(slots(10, 86_400))
   open = slots(0, 10) + slots(86_410, 10)
   slots(0, 5000).all(key => open.all(slot => table.add(key, key).slot == slot))
+    and table.empty_slot(0).all(move => move.to == 86_420)
 }
 
 fn add_after_a_day_away() -> Bool {

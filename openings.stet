@@ -73,7 +73,6 @@ pub fn Openings.list_from(self, start: Size) -> List<Int> {
   var free = List<Int>(), next = start
   while @first_from(next) is some(slot) {
     invariant free.is_sorted() and every listed in free { listed < next and @has(listed) }
-    invariant next >= start and every passed in start..next { not @has(passed) or free.has(passed) }
     decreases @slot_count - next
 
     free.push(slot)

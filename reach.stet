@@ -37,7 +37,6 @@ fn PairSlots.is_hemmed_in(
   tips.add(:left(left))
   tips.add(:right(right))
   while done < tips.size {
-    invariant tips.has(:left(left)) and tips.has(:right(right)) and 0 <= done <= tips.size
     invariant every at in 0..done { @leads_into(tips.key_at(at), left_slots, right_slots, tips) }
     decreases max(most_keys - done, 0)
 
@@ -63,9 +62,8 @@ fn PairSlots.visit(
     every slot in slots { @stays_within(tip, slot, tips) }
   }
 
-  for at, slot in slots {
+  for slot in slots {
     invariant has_grown(tips, old tips)
-    invariant every done in slots[..at] { @stays_within(tip, done, tips) }
 
     if @next_tip(tip, slot, :ignored) is some(next) {
       tips.add(next)

@@ -41,9 +41,6 @@ pub fn SlotSet.add(edit self, slot: Slot) {
   @nodes.add(node)
   while node > 1 and @nodes.has(sibling(node)) {
     invariant @nodes.has(node) and every stored in @nodes { is_full(@nodes, stored) }
-    invariant every leaf in first_leaf..=last_leaf {
-      @nodes.has(leaf) == (leaf == first_leaf + slot or (old @nodes).has(leaf))
-    }
 
     node /= 2
     @nodes.add(node)

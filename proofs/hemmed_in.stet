@@ -72,7 +72,6 @@ proof fn PairSlots.chain_stays_within(
   spec slot = if tip is :left(_) { b } else { a }
   claim @is_away(tip, slot) or not @is_usable(@id_at(tip, slot), a, b, length, pins)
 
-  prove @stays_within(tip, slot, tips)
   if length > 0 and @next_tip(tip, slot, :ignored) is some(next) {
     @chain_stays_within(next, a, b, tips, length - 1, pins)
   }

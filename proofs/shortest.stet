@@ -60,19 +60,14 @@ proof fn PairSlots.path_leaves_a_pair(self, route: Route, moves: [Move], next: P
   require @is_route(route), @is_path(route, moves, next, pins)
   claim moves.size < @pairs.size and not is_moved(moves, next)
 
-  // The pair before it is the last of the path, and so can't be before an earlier one too.
   prove every i in 0..moves.size { moves[i].id != next } by {
+    // The pair before it is the last of the path, and so can't be before an earlier one too.
     @before_undoes_after(route, moves[moves.size - 1].id, next)
     if i > 0 { @before_undoes_after(route, moves[i - 1].id, moves[i].id) }
   }
 
-  prove @get(next) is not none
-
   longer = moves + [Move { id: next, from: 0, to: 0 }]
-  prove moves_each_once(longer)
-  prove longer.all_distinct(move => move.id)
   prove every move in longer { @pairs.has(move.id) }
-  prove every move in longer { @pairs.keys().has(move.id) }
   pigeonhole(longer, move => move.id, @pairs.keys())
 }
 

@@ -127,7 +127,7 @@ Memory grows with the pairs, marks and closed slots, and not with the number of 
 
 `add` takes time in proportion to the pairs that its two keys have, and to the runs of marks and of closed slots that it passes. If it needs a chain, it lists their free slots, and there are two chains for each combination of those. It follows them together for as long as they meet the same keys, and none much further than the shortest usable one goes. So it's slowest when there are very many chains, all long and all different. Chains get long as a table fills up, so a spare slot helps. If anyone is away, it also visits the keys that the chains could come to, and refuses the pair early if none of them is free to end one. Any other refusal then takes a second search, to find out whether pins are the reason.
 
-These times are from bench/main.stet and bench/bans.stet, with Int keys, over several runs on a noisy machine. The first peaks at about 300 MB.
+These times are from bench/main.stet, with Int keys, over several runs on a noisy machine. It peaks at about 300 MB.
 
 | Work | Time |
 |-|-|

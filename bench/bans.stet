@@ -56,7 +56,7 @@ fn fill_a_frame() -> Bool {
   frame.size() == 63_465 and refused == 2071
 }
 
-fn main() {
+pub fn time_all() {
   timed("closing 100,000 slots above a pinned pair, with an add after each", close_as_time_passes)
   timed("100,000 pairs on both sides of 86,400 closed slots", add_around_a_closed_day)
   timed("20,000 pairs for a key that's away in the first 86,400 slots", add_after_a_day_away)

@@ -1,6 +1,8 @@
 // Times large tables, in the shapes that make the most work, and checks what they end up holding.
+// With the argument `bans`, it stops after those in bans.stet.
 import pairslots { PairSlots }
 import random
+import ./bans
 
 fn report(title: Str, start: MonotonicTime, moves: Int) {
   Console.print("{title}: {(Clock.monotonic() - start).ms()} ms, {moves.with_commas()} moves")
@@ -92,6 +94,9 @@ fn trade_among(key_count: Size, slot_count: Size) {
 }
 
 fn main() {
+  bans.time_all()
+  if Env.args() is [only] and only.text() == "bans" { return }
+
   _ = fill("random and full", 40, random_pairs(25_000, 40))
   _ = fill("random and full", 1000, random_pairs(1000, 1000))
   _ = fill("all meet all, in order", 300, List.filled_by(90_000, at => (at / 300, at % 300)))

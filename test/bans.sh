@@ -3,5 +3,5 @@
 # own answers.
 set -e
 
-stet build bench/bans.stet -o tmp/bans
-tmp/bans
+stet build bench/main.stet -o tmp/bench
+tmp/bench bans

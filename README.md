@@ -70,7 +70,7 @@ A trade is refused if it would move a pinned pair, or put a pair in a closed slo
 - **Ids aren't tied to their table.** Use an id only with the table that gave it out, since in another it may name some other pair. Once a table is copied, the two give out the same new ids.
 - **One chain is swapped for each pair that's placed.** Every chain is tried that starts at either key and swaps one free slot of each. But with pins or marks, adding, emptying, marking and closing may refuse where a larger reshuffle, or another order, would have worked.
 - **Marking or closing several slots at once may be refused where one at a time succeeds, and the other way round.** Take three slots, Ann–7A in 0, Cy–7A in 1 and Bo–7A in 2. If Bo is away in 0, marking Ann away in `[0, 1]` is refused, but marking her in `[0]` and then in `[1]` succeeds. If Bo is away in 1 instead, it's the reverse.
-- **One key with 100,000 pairs may be slow.** Giving one key 20,000 pairs by `add` takes a second, and 200,000 takes two minutes. A run of its marks, or of closed slots, costs about as much as a few pairs however long it is, but scattered ones each count as a pair does. `add_at` has no such cost.
+- **One key with 100,000 pairs may be slow.** Giving one key 20,000 pairs by `add` takes a second, and 200,000 takes two minutes. A run of its marks, or of closed slots, costs no more than some dozens of pairs, however long it is, but scattered ones each count as a pair does. `add_at` has no such cost.
 - **A pair that needs a chain costs a look at every free slot of its keys.** So if one key is away for 100,000 slots in which the other is free, and they have no free slot in common, each such `add` takes milliseconds.
 - **If your program has a claim of its own, its release takes about a minute.** Stet then proves much of this package again, for your keys. No kind of key is known to fail. A program with no claims releases in seconds.
 - **A program that says `must not panic` can't add pairs,** since that panics once a table's 2^63 ids run out. `must only panic explicitly` is no problem.

@@ -1,3 +1,5 @@
+import ./tests/helpers { moved }
+
 test "a partner is found from either side" {
   var lessons = PairSlots<Text, Int>.new(3)
   id = lessons.add_at("ann", 7, 2)
@@ -43,8 +45,6 @@ fn table_of(slot_count: Size, rows: [(Int, Int, Int)]) -> PairSlots<Int, Int> {
 
 fn id_of(number: Int) -> PairId { PairId { number } }
 
-fn moved(number: Int, from: Int, to: Int) -> Move { Move { id: id_of(number), from, to } }
-
 test "a pair takes the lowest slot that's free for both keys" {
   var table = table_of(Size(1 << 56), [(1, 8, 0), (2, 9, 1), (1, 7, 3)])
   expect table.add(1, 9) == Added { id: id_of(3), slot: 2, moves: [] }
@@ -69,16 +69,17 @@ const two_chains = [(1, 11, 0), (2, 11, 1), (2, 12, 0), (3, 9, 1), (3, 13, 0)]
 
 test "the shorter of two chains is swapped, whichever side it's on" {
   var table = table_of(2, two_chains)
-  expect table.add(1, 9) == Added { id: id_of(5), slot: 1, moves: [moved(3, 1, 0), moved(4, 0, 1)] }
+  expect table.add(1, 9)
+    == Added { id: id_of(5), slot: 1, moves: [moved(id_of(3), 1, 0), moved(id_of(4), 0, 1)] }
   expect table.right_of(3, 0) == 9 and table.left_of(13, 1) == 3 and table.left_of(13, 0) is none
 
   var mirror = table_of(2, two_chains.map(((left, right, slot)) => (right, left, slot)))
-  expect mirror.add(9, 1).moves == [moved(3, 1, 0), moved(4, 0, 1)]
+  expect mirror.add(9, 1).moves == [moved(id_of(3), 1, 0), moved(id_of(4), 0, 1)]
 }
 
 test "a shorter chain is found in a higher pair of slots" {
   var table = table_of(3, two_chains + [(4, 9, 2)])
-  expect table.add(1, 9) == Added { id: id_of(6), slot: 2, moves: [moved(5, 2, 0)] }
+  expect table.add(1, 9) == Added { id: id_of(6), slot: 2, moves: [moved(id_of(5), 2, 0)] }
 }
 
 test "every teacher can meet every class with no slot to spare" {
@@ -97,8 +98,11 @@ fn partner(table: PairSlots<Int, Int>, left: Int, slot: Int) -> Int {
 test "a pin anywhere in the shorter chain makes way for the longer one" {
   var table = table_of(2, two_chains)
   table.pin(id_of(each(3, 4)))
-  expect table.add(1, 9)
-    == Added { id: id_of(5), slot: 0, moves: [moved(0, 0, 1), moved(1, 1, 0), moved(2, 0, 1)] }
+  expect table.add(1, 9) == Added {
+    id: id_of(5),
+    slot: 0,
+    moves: [moved(id_of(0), 0, 1), moved(id_of(1), 1, 0), moved(id_of(2), 0, 1)],
+  }
 }
 
 test "a pair is refused while every chain has a pin, and nothing changes" {
@@ -123,7 +127,8 @@ test "a pinned pair can be removed, and then can't be pinned or unpinned" {
 
 test "a slot is emptied by way of a chain, and can be used again" {
   var table = table_of(3, two_chains + [(1, 9, 2)])
-  expect table.empty_slot(2) == [moved(3, 1, 0), moved(4, 0, 1), moved(5, 2, 1)]
+  expect table.empty_slot(2)
+    == [moved(id_of(3), 1, 0), moved(id_of(4), 0, 1), moved(id_of(5), 2, 1)]
   expect table.ids_in(2) == [] and table.empty_slot(2) == []
   expect table.add(1, 9).slot == 2
 }
@@ -131,23 +136,27 @@ test "a slot is emptied by way of a chain, and can be used again" {
 test "a pair leaves its slot by a long chain when the short one is pinned" {
   var table = table_of(3, two_chains + [(1, 9, 2)])
   table.pin(id_of(each(3, 4)))
-  expect table.empty_slot(2) == [moved(0, 0, 1), moved(1, 1, 0), moved(2, 0, 1), moved(5, 2, 0)]
+  expect table.empty_slot(2)
+    == [moved(id_of(0), 0, 1), moved(id_of(1), 1, 0), moved(id_of(2), 0, 1), moved(id_of(5), 2, 0)]
 }
 
 test "the oldest pair leaves first, and the next one finds the table as it left it" {
   // Once pair 0 is in slot 0, it makes the chain from pair 1's right key the longer one.
   var table = table_of(3, [(1, 11, 2), (2, 12, 2), (1, 12, 1), (2, 13, 0)])
-  expect table.empty_slot(2) == [moved(0, 2, 0), moved(3, 0, 1), moved(1, 2, 0)]
+  expect table.empty_slot(2)
+    == [moved(id_of(0), 2, 0), moved(id_of(3), 0, 1), moved(id_of(1), 2, 0)]
 
   var reordered = table_of(3, [(2, 12, 2), (1, 11, 2), (1, 12, 1), (2, 13, 0)])
-  expect reordered.empty_slot(2) == [moved(2, 1, 0), moved(0, 2, 1), moved(1, 2, 1)]
+  expect reordered.empty_slot(2)
+    == [moved(id_of(2), 1, 0), moved(id_of(0), 2, 1), moved(id_of(1), 2, 1)]
 }
 
 test "a pair that moves twice is reported once" {
   // Pair 0 goes to slot 0, and is then in the way of pair 1.
   var table = table_of(3, [(1, 11, 2), (2, 12, 2), (1, 12, 1), (2, 13, 0), (3, 13, 1)])
   table.pin(id_of(4))
-  expect table.empty_slot(2) == [moved(0, 2, 1), moved(2, 1, 0), moved(1, 2, 1)]
+  expect table.empty_slot(2)
+    == [moved(id_of(0), 2, 1), moved(id_of(2), 1, 0), moved(id_of(1), 2, 1)]
 }
 
 test "a slot that doesn't exist, or has a pinned pair, isn't emptied" {
@@ -171,16 +180,16 @@ test "a chain of thousands of pairs is followed to its end" {
   var table = table_of(2, [(-1, -1, 1)])
   table.pin(id_of(0))
   for at in 0..n { _ = table.add_at((at + 1) / 2, at / 2, at % 2) }
-  expect table.add(0, -1).moves == List.filled_by(n, at => moved(at + 1, at % 2, 1 - at % 2))
+  expect table.add(0, -1).moves == List.filled_by(n, at => moved(id_of(at + 1), at % 2, 1 - at % 2))
 }
 
 test "ids and moves can be printed" {
-  expect "{moved(3, 1, 0)}" == "Move \{ id: #3, from: 1, to: 0 }"
+  expect "{moved(id_of(3), 1, 0)}" == "Move \{ id: #3, from: 1, to: 0 }"
 }
 
 test "of equally short chains, the one in the lowest slots wins, and then the right key's" {
   var table = table_of(4, [(1, 11, 0), (2, 9, 1), (1, 12, 2), (3, 9, 3)])
-  expect table.add(1, 9) == Added { id: id_of(4), slot: 1, moves: [moved(1, 1, 0)] }
+  expect table.add(1, 9) == Added { id: id_of(4), slot: 1, moves: [moved(id_of(1), 1, 0)] }
 }
 
 // Left key 1 is only free in slot 0, and right key 0 only in slot 1.
@@ -188,12 +197,12 @@ const no_short_chain = [(1, 3, 1), (2, 2, 1), (1, 0, 2), (4, 1, 0), (2, 3, 0), (
 
 test "one chain is swapped, even where another reshuffle would move fewer pairs" {
   // Pair 0 could go to slot 0 and pair 4 to slot 2, but those two moves aren't a chain.
-  chain: List<Move> = [moved(5, 0, 1), moved(6, 1, 0), moved(3, 0, 1)]
+  chain: List<Move> = [moved(id_of(5), 0, 1), moved(id_of(6), 1, 0), moved(id_of(3), 0, 1)]
   var table = table_of(3, no_short_chain)
   expect table.add(1, 0) == Added { id: id_of(7), slot: 0, moves: chain }
 
   var wider = table_of(4, no_short_chain + [(1, 0, 3)])
-  expect wider.empty_slot(3) == chain + [moved(7, 3, 0)]
+  expect wider.empty_slot(3) == chain + [moved(id_of(7), 3, 0)]
 }
 
 test "the same two keys can be paired again, and each pair has its own id" {
@@ -222,12 +231,14 @@ test "a tie between longer chains goes by the left key's free slot before the ri
   ])
 
   for number in [0, 1, 3] { table.pin(id_of(number)) }
-  expect table.add(1, 9) == Added { id: id_of(8), slot: 0, moves: [moved(2, 0, 3), moved(4, 3, 0)] }
+  expect table.add(1, 9)
+    == Added { id: id_of(8), slot: 0, moves: [moved(id_of(2), 0, 3), moved(id_of(4), 3, 0)] }
 }
 
 test "of two longer chains in the same slots, the right key's wins" {
   var table = table_of(2, two_chains + [(4, 13, 1)])
-  expect table.add(1, 9).moves == [moved(3, 1, 0), moved(4, 0, 1), moved(5, 1, 0)]
+  expect table.add(1, 9).moves
+    == [moved(id_of(3), 1, 0), moved(id_of(4), 0, 1), moved(id_of(5), 1, 0)]
 }
 
 // The answers would be the same if each add followed the long chain to its end, but that's over ten
@@ -272,10 +283,10 @@ test "a frame with thousands of slots is filled sender by sender" {
 
 test "emptying a second slot can fill the first again, unless that one is closed" {
   var table = table_of(3, [(1, 9, 0)])
-  expect table.empty_slot(0) == [moved(0, 0, 1)]
-  expect table.empty_slot(1) == [moved(0, 1, 0)]
-  expect table.close_slots([0]) == [moved(0, 0, 1)]
-  expect table.empty_slot(1) == [moved(0, 1, 2)]
+  expect table.empty_slot(0) == [moved(id_of(0), 0, 1)]
+  expect table.empty_slot(1) == [moved(id_of(0), 1, 0)]
+  expect table.close_slots([0]) == [moved(id_of(0), 0, 1)]
+  expect table.empty_slot(1) == [moved(id_of(0), 1, 2)]
 }
 
 test "an id from another table names whichever pair has its number" {
@@ -305,5 +316,6 @@ test "pins can keep a slot full that another order would empty" {
   }
 
   expect table.empty_slot(3) fails NotEmptied.stuck(id_of(5), :chains_are_pinned)
-  expect reordered.empty_slot(3) == [moved(3, 2, 0), moved(4, 3, 2), moved(5, 3, 1)]
+  expect reordered.empty_slot(3)
+    == [moved(id_of(3), 2, 0), moved(id_of(4), 3, 2), moved(id_of(5), 3, 1)]
 }

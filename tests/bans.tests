@@ -1,9 +1,8 @@
 // Examples of keys that are away and slots that are closed, as a caller meets them.
-import pairslots { Added, Clash, Move, NoRoom, NoSuchSlot, NotEmptied, PairId, PairSlots }
+import pairslots { Added, Clash, NoRoom, NoSuchSlot, NotEmptied, PairSlots }
+import ./helpers { moved }
 
 type Table = PairSlots<Text, Text>
-
-fn moved(id: PairId, from: Int, to: Int) -> Move { Move { id, from, to } }
 
 test "a closed slot loses its pairs, and takes none until it's reopened" {
   var table = Table.new(3)

@@ -2,16 +2,14 @@
 // NOTES.md. The model knows nothing of walks or indexes: a chain is whatever a flood fill reaches.
 import pairslots { Clash, Move, NoRoom, NoSuchSlot, NotEmptied, NotTraded, Pair, PairId, PairSlots }
 import random
+import ./helpers { Whom, ban, lift }
 
 data Row { id: PairId, left: Int, right: Int, slot: Int, is_pinned: Bool = false }
 
-// Whom a mark or a closed slot keeps out.
-type Whom = left(Int) | right(Int) | everyone
-
-fn Whom.covers(self, row: Row) -> Bool {
-  match self {
-    :left(left) => row.left == left
-    :right(right) => row.right == right
+fn Row.is_covered_by(self, whom: Whom) -> Bool {
+  match whom {
+    :left(left) => @left == left
+    :right(right) => @right == right
     :everyone => true
   }
 }
@@ -50,7 +48,7 @@ fn Model.is_open(self, left: Int, right: Int, slot: Int) -> Bool {
 
 // Whether a row is in a closed slot, or where one of its keys is away.
 fn Model.breaks_a_ban(self) -> Bool {
-  @bans.any(((whom, slot)) => @rows.any(row => row.slot == slot and whom.covers(row)))
+  @bans.any(((whom, slot)) => @rows.any(row => row.slot == slot and row.is_covered_by(whom)))
 }
 
 fn Model.full_side(self, left: Int, right: Int) -> NoRoom? {
@@ -167,7 +165,7 @@ fn Model.rounds_to_empty(self, slot: Int) -> List<List<Move>> fails NotEmptied {
 // The ticket's four steps, on a copy. The rows stay oldest first.
 fn Model.with_ban(self, whom: Whom, slots: [Int]) -> Model fails NotEmptied {
   if slots.any(slot => not @slots().has(slot)) { fail :no_such_slot }
-  leaving = @rows.filter(row => whom.covers(row) and slots.has(row.slot))
+  leaving = @rows.filter(row => row.is_covered_by(whom) and slots.has(row.slot))
   if leaving.first_where(row => row.is_pinned) is some(row) { fail :pinned(row.id) }
 
   var model = self
@@ -321,24 +319,8 @@ fn Run.empty_slot(edit self, slot: Int) {
   }
 }
 
-fn ban(edit table: PairSlots<Int, Int>, whom: Whom, slots: [Int]) -> List<Move> {
-  match whom {
-    :left(left) => table.mark_left_away(left, slots)
-    :right(right) => table.mark_right_away(right, slots)
-    :everyone => table.close_slots(slots)
-  }
-}
-
-fn lift(edit table: PairSlots<Int, Int>, whom: Whom, slots: [Int]) {
-  match whom {
-    :left(left) => table.lift_left_marks(left, slots)
-    :right(right) => table.lift_right_marks(right, slots)
-    :everyone => table.reopen_slots(slots)
-  }
-}
-
 fn Run.ban(edit self, whom: Whom, slots: [Int]) {
-  leaving = @model.rows.filter(row => whom.covers(row) and slots.has(row.slot))
+  leaving = @model.rows.filter(row => row.is_covered_by(whom) and slots.has(row.slot))
   expected = @model.with_ban(whom, slots) catch reason {
     expect ban(edit @table, whom, slots) fails reason
     if reason is :stuck(id, _) and id != leaving[0].id { @bans_undone += 1 }

@@ -1,9 +1,8 @@
 // Examples of trading two slots, as a caller meets them.
-import pairslots { Move, NotTraded, Pair, PairId, PairSlots }
+import pairslots { NotTraded, Pair, PairSlots }
+import ./helpers { moved }
 
 type Table = PairSlots<Text, Text>
-
-fn moved(id: PairId, from: Int, to: Int) -> Move { Move { id, from, to } }
 
 test "a trade reports the oldest pair first, and a second one brings them all back" {
   var table = Table.new(3)

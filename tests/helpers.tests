@@ -1,0 +1,23 @@
+// What the tests of several topics share.
+import pairslots { Move, PairId, PairSlots }
+
+pub fn moved(id: PairId, from: Int, to: Int) -> Move { Move { id, from, to } }
+
+// Whom a mark or a closed slot keeps out.
+pub type Whom = left(Int) | right(Int) | everyone
+
+pub fn ban(edit table: PairSlots<Int, Int>, whom: Whom, slots: [Int]) -> List<Move> {
+  match whom {
+    :left(left) => table.mark_left_away(left, slots)
+    :right(right) => table.mark_right_away(right, slots)
+    :everyone => table.close_slots(slots)
+  }
+}
+
+pub fn lift(edit table: PairSlots<Int, Int>, whom: Whom, slots: [Int]) {
+  match whom {
+    :left(left) => table.lift_left_marks(left, slots)
+    :right(right) => table.lift_right_marks(right, slots)
+    :everyone => table.reopen_slots(slots)
+  }
+}

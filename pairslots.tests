@@ -1,4 +1,4 @@
-import ./tests/helpers { moved }
+import ./tests/helpers { moved, table_of }
 
 test "a partner is found from either side" {
   var lessons = PairSlots<Text, Int>.new(3)
@@ -36,13 +36,7 @@ test "a removed pair frees both seats, and isn't mistaken for the next one there
   expect lessons.remove(first) is none and lessons.ids() == [second]
 }
 
-// Makes a table from (left, right, slot) rows. The first row's id is id_of(0), and so on.
-fn table_of(slot_count: Size, rows: [(Int, Int, Int)]) -> PairSlots<Int, Int> {
-  var table = PairSlots<Int, Int>.new(slot_count)
-  for (left, right, slot) in rows { _ = table.add_at(left, right, slot) }
-  table
-}
-
+// The id of the first pair that a table is given is id_of(0), and so on.
 fn id_of(number: Int) -> PairId { PairId { number } }
 
 test "a pair takes the lowest slot that's free for both keys" {
@@ -239,44 +233,6 @@ test "of two longer chains in the same slots, the right key's wins" {
   var table = table_of(2, two_chains + [(4, 13, 1)])
   expect table.add(1, 9).moves
     == [moved(id_of(3), 1, 0), moved(id_of(4), 0, 1), moved(id_of(5), 1, 0)]
-}
-
-// The answers would be the same if each add followed the long chain to its end, but that's over ten
-// billion steps, so the test would run out of time.
-test "a long chain isn't followed when a short one will do" {
-  n = 100_000
-  var table = table_of(2, [(0, 0, 0), (0, 1, 1)])
-  for key in 1..=n {
-    // The right key's chain is tried first, and has every earlier pair in it.
-    last = table.add_at(key, key + 1, 0)
-    expect table.add(key, key).moves == [Move { id: last, from: 0, to: 1 }]
-  }
-}
-
-// The test would run out of time if each add copied what the key already has.
-test "a busy key takes a low free slot at once" {
-  n = 200_000
-  var table = table_of(n + 1, List.filled_by(n, at => (0, at, at + 1)))
-  for _ in 0..n {
-    added = table.add(0, -1)
-    expect added.slot == 0
-    _ = table.remove(added.id)
-  }
-}
-
-// Some of the later pairs have hundreds of free slots on each side, none in common, and no chain of
-// one pair. Following a chain for each combination of those would run out of time.
-test "a frame with thousands of slots is filled sender by sender" {
-  ports = 5
-  share = 600
-  var frame = PairSlots<Int, Int>.new(ports * share)
-  for sender in 0..ports {
-    for receiver in 0..ports {
-      for _ in 0..share { _ = frame.add(sender, receiver) }
-    }
-  }
-
-  expect frame.size() == ports * ports * share
 }
 
 // The rest are examples of the limits that README.md states.

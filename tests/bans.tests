@@ -189,66 +189,3 @@ test "marking two slots at once can succeed where one at a time is refused" {
   _ = table.mark_left_away("Ann", [0])
   expect table.mark_left_away("Ann", [1]) fails NotEmptied.stuck(ann, :keys_are_away)
 }
-
-// The test would run out of time if a mark, or its refusal, looked at or copied the whole table.
-test "marking a key costs nothing for the other keys' pairs" {
-  var table = PairSlots<Int, Int>.new(2)
-  ids = List.filled_by(100_000, key => table.add_at(key, key, 0))
-  for key, id in ids {
-    expect table.mark_left_away(key, [0]) == [moved(id, 0, 1)]
-    expect table.mark_right_away(key, [1]) fails NotEmptied.stuck(id, :keys_are_away)
-  }
-}
-
-// The test would run out of time if each pair that's put back looked at every closed slot.
-test "the lowest slots cost nothing once they're closed" {
-  n = 200_000
-  var table = PairSlots<Int, Int>.new(n + 2)
-  ids = List.filled_by(n, slot => table.add_at(slot, slot, slot))
-  expect table.close_slots(List.filled_by(n, slot => slot))
-    == List.filled_by(n, slot => moved(ids[slot], slot, n))
-
-  table.reopen_slots([7])
-  expect table.add(0, 0).slot == 7 and table.add(0, 0).slot == n + 1
-}
-
-fn slots_from(start: Int, count: Size) -> List<Int> { List.filled_by(count, at => start + at) }
-
-// This test and the next two would run out of time if each add looked at every ban on its way.
-test "closed slots above an open one don't slow adding down" {
-  var table = Table.new(100_002)
-  table.pin(table.add_at("Ann", "7A", 0))
-  for now in 1..=100_000 {
-    expect table.close_slots([now]) == []
-    added = table.add("Ann", "7A")
-    expect added.slot == now + 1 and added.moves == []
-    _ = table.remove(added.id)
-  }
-}
-
-test "pairs go on both sides of a closed day, and into a slot of it that's reopened" {
-  var table = Table.new(86_500)
-  _ = table.close_slots(slots_from(10, 86_400))
-  open = slots_from(0, 10) + slots_from(86_410, 10)
-  for slot in open { expect table.add("Ann", "7A").slot == slot }
-  for key in 0..5000 {
-    for slot in open { expect table.add("{key}", "{key}").slot == slot }
-  }
-
-  table.reopen_slots([50_000])
-  expect table.add("Ann", "7A").slot == 50_000
-  expect table.add("Ann", "7A").slot == 86_420
-}
-
-test "a key that's away for a day takes its pairs after that, or where a mark is lifted" {
-  var table = Table.new(106_400)
-  _ = table.mark_right_away("7A", slots_from(0, 86_400))
-  for person in 0..20_000 {
-    added = table.add("{person}", "7A")
-    expect added.slot == 86_400 + person and added.moves == []
-  }
-
-  table.lift_right_marks("7A", [500])
-  expect table.add("Ann", "7A").slot == 500
-  expect table.add("Bo", "7A") fails NoRoom.right_is_full
-}

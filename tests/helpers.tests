@@ -21,3 +21,10 @@ pub fn lift(edit table: PairSlots<Int, Int>, whom: Whom, slots: [Int]) {
     :everyone => table.reopen_slots(slots)
   }
 }
+
+// Makes a table from (left, right, slot) rows, oldest first.
+pub fn table_of(slot_count: Size, rows: [(Int, Int, Int)]) -> PairSlots<Int, Int> {
+  var table = PairSlots<Int, Int>.new(slot_count)
+  for (left, right, slot) in rows { _ = table.add_at(left, right, slot) }
+  table
+}

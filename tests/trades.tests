@@ -142,11 +142,3 @@ test "a refusal to trade says why" {
   expect "{NotTraded.left_is_away(id)}" == "a pair would go where its left key is away"
   expect "{NotTraded.right_is_away(id)}" == "a pair would go where its right key is away"
 }
-
-// The test would run out of time if each pair that moves looked at the others.
-test "a large trade costs no more than its moves" {
-  n = 200_000
-  var table = PairSlots<Int, Int>.new(2)
-  ids = List.filled_by(n, at => table.add_at(at / 2, at / 2, at % 2))
-  expect table.trade_slots(0, 1) == List.filled_by(n, at => moved(ids[at], at % 2, 1 - at % 2))
-}

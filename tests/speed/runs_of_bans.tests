@@ -2,9 +2,60 @@
 // for a free slot. One that looked at each ban on its way would run out of time here.
 import pairslots { Move, NoRoom, NotEmptied, PairSlots }
 import random
-import ./helpers { Whom, ban, lift }
+import ../helpers { Whom, ban, lift, moved }
 
 type Table = PairSlots<Int, Int>
+
+fn slots_from(start: Int, count: Size) -> List<Int> { List.filled_by(count, at => start + at) }
+
+test "the lowest slots cost nothing once they're closed" {
+  n = 200_000
+  var table = Table.new(n + 2)
+  ids = List.filled_by(n, slot => table.add_at(slot, slot, slot))
+  expect table.close_slots(List.filled_by(n, slot => slot))
+    == List.filled_by(n, slot => moved(ids[slot], slot, n))
+
+  table.reopen_slots([7])
+  expect table.add(0, 0).slot == 7 and table.add(0, 0).slot == n + 1
+}
+
+test "closed slots above an open one don't slow adding down" {
+  var table = PairSlots<Text, Text>.new(100_002)
+  table.pin(table.add_at("Ann", "7A", 0))
+  for now in 1..=100_000 {
+    expect table.close_slots([now]) == []
+    added = table.add("Ann", "7A")
+    expect added.slot == now + 1 and added.moves == []
+    _ = table.remove(added.id)
+  }
+}
+
+test "pairs go on both sides of a closed day, and into a slot of it that's reopened" {
+  var table = PairSlots<Text, Text>.new(86_500)
+  _ = table.close_slots(slots_from(10, 86_400))
+  open = slots_from(0, 10) + slots_from(86_410, 10)
+  for slot in open { expect table.add("Ann", "7A").slot == slot }
+  for key in 0..5000 {
+    for slot in open { expect table.add("{key}", "{key}").slot == slot }
+  }
+
+  table.reopen_slots([50_000])
+  expect table.add("Ann", "7A").slot == 50_000
+  expect table.add("Ann", "7A").slot == 86_420
+}
+
+test "a key that's away for a day takes its pairs after that, or where a mark is lifted" {
+  var table = PairSlots<Text, Text>.new(106_400)
+  _ = table.mark_right_away("7A", slots_from(0, 86_400))
+  for person in 0..20_000 {
+    added = table.add("{person}", "7A")
+    expect added.slot == 86_400 + person and added.moves == []
+  }
+
+  table.lift_right_marks("7A", [500])
+  expect table.add("Ann", "7A").slot == 500
+  expect table.add("Bo", "7A") fails NoRoom.right_is_full
+}
 
 // The three kinds of ban that keep out a pair of keys 0 and 0.
 const all_kinds: List<Whom> = [:everyone, :left(0), :right(0)]
@@ -43,7 +94,7 @@ test "adding, emptying, marking and closing step over runs of bans" {
     for slot in open[..count] { expect table.add(0, 0).slot == slot }
 
     from = open[rng.below(count)]
-    moves: List<Move> = [Move { id: try table.id_by_left(0, from), from, to: open[count] }]
+    moves: List<Move> = [moved(try table.id_by_left(0, from), from, open[count])]
     if rng.below(4) == 0 {
       expect table.empty_slot(from) == moves
     } else {

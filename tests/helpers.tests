@@ -28,3 +28,17 @@ pub fn table_of(slot_count: Size, rows: [(Int, Int, Int)]) -> PairSlots<Int, Int
   for (left, right, slot) in rows { _ = table.add_at(left, right, slot) }
   table
 }
+
+// Left key 1 starts a chain of three pairs, and right key 9 one of two.
+pub const two_chains = [(1, 11, 0), (2, 11, 1), (2, 12, 0), (3, 9, 1), (3, 13, 0)]
+
+// Left key 1 is only free in slot 0, and right key 0 only in slot 1.
+pub const no_short_chain = [
+  (1, 3, 1),
+  (2, 2, 1),
+  (1, 0, 2),
+  (4, 1, 0),
+  (2, 3, 0),
+  (3, 0, 0),
+  (3, 1, 1),
+]

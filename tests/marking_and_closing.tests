@@ -103,7 +103,7 @@ test "a slot where a key is away can't be freed for it" {
   expect table.add("Ann", "7A") fails NoRoom.keys_are_away
 }
 
-test "a class with a full week can trade periods, unless a pin stops it" {
+test "a class with a full week can have its lessons swapped, unless a pin stops it" {
   var table = Table.new(2)
   ann = table.add_at("Ann", "7A", 0)
   bo = table.add_at("Bo", "7A", 1)

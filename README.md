@@ -116,7 +116,7 @@ A *chain* makes room for a new pair by swapping two slots, one that's free for e
 **Where the proofs stop.** They cover Int and Text keys. Other keys run the same code, but aren't proved here. The proofs rest on the definitions of a chain and of the best one in terms.stet, and say nothing of other reshuffles. One of those may move fewer pairs, or, with pins or marks, find room for a pair that was refused. How long a call takes isn't proved.
 
 ## What's only tested
-- That terms.stet means by a chain what the spec does. tests/model.tests works out the slot, the moves or the refusal of each call on a plain list, which finds chains by flood fill, and the package has to agree.
+- That terms.stet means by a chain what the spec does. The model in tests/model works out the slot, the moves or the refusal of each call on a plain list, which finds chains by flood fill, and the package has to agree.
 - That `add` doesn't follow a long chain when a short one will do, that it stays quick when a few keys have thousands of free slots, and that a key's index is freed with its last pair or mark.
 - That marking a key doesn't look at the whole table, that long runs of marks and closed slots don't slow down the search for a free slot, that a pair is soon refused when no key that its chains come to is free, and that a trade of 200,000 pairs stays quick. The other costs below are only measured.
 - That a program which imports the package can be released, and then answers as its plain build does. test/importers.sh tries each call, and numbers, texts, records, variants and tuples as keys on either side. slow/importers_with_claims.sh does that for programs with claims of their own. It takes up to ten minutes and `stet test` doesn't run it, so run it after changing the code or a proof.

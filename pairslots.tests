@@ -71,3 +71,25 @@ test "an id from another table names whichever pair has its number" {
   var tuesday = table_of(1, [(2, 8, 0)])
   expect tuesday.remove(monday.add(1, 9).id)?.left == 2
 }
+
+// So is this.
+test "a table and its copy give out the same ids, and each has only its own pairs" {
+  var table = PairSlots<Text, Text>.new(1)
+  var other = copy table
+  id = table.add("Ann", "7A").id
+  expect other.add("Bo", "7B").id == id
+  expect table.ids() == [id] and other.ids() == [id]
+  expect table.right_of("Ann", 0) == "7A" and table.right_of("Bo", 0) is none
+  expect other.right_of("Bo", 0) == "7B" and other.right_of("Ann", 0) is none
+}
+
+test "a table with no slots allows empty lists of them, and refuses slot 0" {
+  var table = PairSlots<Text, Text>.new(0)
+  expect table.close_slots([]) == [] and table.mark_left_away("Ann", []) == []
+  expect table.reopen_slots([]) succeeds
+  expect table.close_slots([0]) fails NotEmptied.no_such_slot
+  expect table.empty_slot(0) fails NotEmptied.no_such_slot
+  expect table.trade_slots(0, 0) fails NotTraded.no_such_slot
+  expect table.add_at("Ann", "7A", 0) fails Clash.no_such_slot
+  expect table.right_of("Ann", 0) is none
+}

@@ -130,3 +130,14 @@ test "pins can refuse a pair that two moves would make room for" {
     _ = table.add_at(left, right, slot)
   }
 }
+
+test "pinning twice is the same as once, and so is unpinning" {
+  var table = PairSlots<Text, Text>.new(2)
+  ann = table.add_at("Ann", "7A", 0)
+  bo = table.add_at("Bo", "7B", 1)
+  for id in [ann, ann, bo] { table.pin(id) }
+  expect table.add("Ann", "7B") fails NoRoom.chains_are_pinned
+
+  for _ in 0..2 { table.unpin(ann) }
+  expect table.add("Ann", "7B") is Added { slot: 0, moves, .. } and moves == [moved(ann, 0, 1)]
+}

@@ -1,5 +1,5 @@
 // Examples of emptying a slot.
-import pairslots { NotEmptied, id_of }
+import pairslots { NotEmptied, PairSlots, id_of }
 import ./helpers { moved, table_of, two_chains }
 
 test "a slot is emptied by way of a chain, and can be used again" {
@@ -34,6 +34,17 @@ test "a pair that moves twice is reported once" {
   table.pin(id_of(4))
   expect table.empty_slot(2)
     == [moved(id_of(0), 2, 1), moved(id_of(2), 1, 0), moved(id_of(1), 2, 1)]
+}
+
+test "a pair that moves and comes back isn't reported" {
+  var table = PairSlots<Text, Text>.new(3)
+  cy_7b = table.add_at("Cy", "7B", 2)
+  bo_7a = table.add_at("Bo", "7A", 2)
+  cy_7c = table.add_at("Cy", "7C", 0)
+  table.pin(table.add_at("Ann", "7A", 1))
+  bo_7b = table.add_at("Bo", "7B", 1)
+  expect table.empty_slot(2) == [moved(cy_7b, 2, 0), moved(cy_7c, 0, 1), moved(bo_7a, 2, 0)]
+  expect table.get(bo_7b)?.slot == 1
 }
 
 test "a slot that doesn't exist, or has a pinned pair, isn't emptied" {

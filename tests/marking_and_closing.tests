@@ -142,6 +142,21 @@ test "a mark outlasts closing, reopening and the key's pairs" {
   expect table.right_marks("7A") == [1]
 }
 
+test "reopening a slot lifts no mark there, and lifting a mark doesn't reopen it" {
+  var table = Table.new(3)
+  _ = table.close_slots([0])
+  _ = table.mark_left_away("Ann", [0])
+  table.reopen_slots([0])
+  expect table.add("Ann", "7A").slot == 1
+  bo = table.add("Bo", "7B")
+  expect bo.slot == 0
+  expect table.close_slots([0]) == [moved(bo.id, 0, 1)]
+
+  table.lift_left_marks("Ann", [0])
+  expect table.closed_slots() == [0]
+  expect table.add_at("Ann", "7C", 0) fails Clash.slot_is_closed
+}
+
 test "at a chosen slot, closed comes first, then the left key, and then the right" {
   var table = Table.new(1)
   busy = table.add_at("Ann", "7A", 0)
@@ -188,4 +203,37 @@ test "marking two slots at once can succeed where one at a time is refused" {
 
   _ = table.mark_left_away("Ann", [0])
   expect table.mark_left_away("Ann", [1]) fails NotEmptied.stuck(ann, :keys_are_away)
+}
+
+// This is one of the limits that README.md states.
+test "closing two slots at once can be refused where one at a time succeeds" {
+  var table = Table.new(5)
+  ann_7b = table.add_at("Ann", "7B", 1)
+  ann_7a = table.add_at("Ann", "7A", 0)
+  bo = table.add_at("Bo", "7A", 2)
+  _ = table.mark_left_away("Ann", [3])
+  _ = table.mark_right_away("7A", [4])
+  expect table.close_slots([0, 1]) fails NotEmptied.stuck(ann_7a, :keys_are_away)
+  expect table.closed_slots() == []
+
+  for slot in [0, 1] { _ = table.close_slots([slot]) }
+  expect table.ids_in(4) == [ann_7b] and table.ids_in(2) == [ann_7a] and table.ids_in(3) == [bo]
+}
+
+// So is this.
+test "marks can refuse a pair that a larger reshuffle would make room for" {
+  var table = Table.new(3)
+  _ = table.add_at("Bo", "7A", 0)
+  _ = table.add_at("Bo", "7B", 1)
+  _ = table.mark_left_away("Ann", [1, 2])
+  _ = table.mark_right_away("7A", [2])
+  _ = table.mark_right_away("7B", [0])
+  before = table
+  expect table.add("Ann", "7A") fails NoRoom.keys_are_away
+  expect table == before
+
+  for id in table.ids() { _ = table.remove(id) }
+  for (left, right, slot) in [("Ann", "7A", 0), ("Bo", "7A", 1), ("Bo", "7B", 2)] {
+    expect table.add_at(left, right, slot) succeeds
+  }
 }

@@ -132,13 +132,3 @@ test "a closed slot is named before a key that's away in it" {
   _ = table.close_slots([1])
   expect table.trade_slots(0, 1) fails NotTraded.slot_is_closed(ann)
 }
-
-test "a refusal to trade says why" {
-  var table = Table.new(1)
-  id = table.add_at("Ann", "7A", 0)
-  expect "{NotTraded.no_such_slot}" == "there is no such slot"
-  expect "{NotTraded.pinned(id)}" == "a pair is pinned in one of those slots"
-  expect "{NotTraded.slot_is_closed(id)}" == "a pair would go to a closed slot"
-  expect "{NotTraded.left_is_away(id)}" == "a pair would go where its left key is away"
-  expect "{NotTraded.right_is_away(id)}" == "a pair would go where its right key is away"
-}

@@ -39,6 +39,9 @@ test "pairs go on both sides of a closed day, and into a slot of it that's reope
     for slot in open { expect table.add("{key}", "{key}").slot == slot }
   }
 
+  var emptied = copy table
+  expect emptied.empty_slot(0).map(move => move.to) == List.filled(5001, 86_420)
+
   table.reopen_slots([50_000])
   expect table.add("Ann", "7A").slot == 50_000
   expect table.add("Ann", "7A").slot == 86_420

@@ -114,11 +114,11 @@ fn PairSlots.return_to_seats(
   start: ProofOnly<PairSlots<Left, Right>>,
 ) {
   proved require is_oldest_first(ids) and @lacks_only(start, ids) and start.has_pairs(ids, taken)
-  proved require @has_set(start, :everyone, [], false)
-  claim @lacks_only(start, []) and @has_same_bans(old self)
+  proved require @has_equivalent_bans(start)
+  claim @lacks_only(start, []) and @has_identical_bans(old self)
 
   for at, id in ids {
-    invariant @lacks_only(start, ids[at..]) and @has_same_bans(old self)
+    invariant @lacks_only(start, ids[at..]) and @has_identical_bans(old self)
 
     @seat(id, taken[at])
   }

@@ -3,7 +3,7 @@
 part of pairslots
 
 fn PairSlots.insert(edit self, take pair: Pair<Left, Right>) -> PairId {
-  proved require @is_open(pair.left, pair.right, pair.slot)
+  proved require @is_free_for_both(pair.left, pair.right, pair.slot)
   claim (old self).get(result) is none and @get(result) == old pair
   claim every id: PairId { id == result or @get(id) == (old self).get(id) }
   claim @slot_count == old @slot_count
@@ -25,7 +25,7 @@ fn PairSlots.apply(edit self, moves: [Move]) {
   var lifted = List<Pair<Left, Right>>()
   for at, move in moves {
     invariant @slot_count == old @slot_count and @next_number == old @next_number
-    invariant identical(@bans, old @bans)
+    invariant @has_identical_bans(old self)
     invariant lifted.size == at and every i in 0..at { (old self).get(moves[i].id) == lifted[i] }
     invariant every i in 0..at { @get(moves[i].id) is none }
     invariant every id: PairId {
@@ -38,7 +38,7 @@ fn PairSlots.apply(edit self, moves: [Move]) {
   spec all = lifted
   for at, pair in take lifted {
     invariant @slot_count == old @slot_count and @next_number == old @next_number
-    invariant identical(@bans, old @bans)
+    invariant @has_identical_bans(old self)
     invariant every i in 0..at { @get(moves[i].id) == Pair { ..all[i], slot: moves[i].to } }
     invariant every i in at..moves.size { @get(moves[i].id) is none }
     invariant every id: PairId { @get(id) == (old self).get(id) or is_moved(moves, id) }
@@ -48,7 +48,7 @@ fn PairSlots.apply(edit self, moves: [Move]) {
 }
 
 fn PairSlots.seat(edit self, id: PairId, take pair: Pair<Left, Right>) {
-  proved require @is_open(pair.left, pair.right, pair.slot)
+  proved require @is_free_for_both(pair.left, pair.right, pair.slot)
   proved require @get(id) is none and id.number < @next_number
   claim @get(id) == old pair
   claim every other: PairId { other == id or @get(other) == (old self).get(other) }
@@ -109,9 +109,9 @@ fn PairSlots.move_out(edit self, id: PairId) -> List<Move> fails NoRoom {
 }
 
 fn PairSlots.undo(edit self, moves: [Move], before: ProofOnly<PairSlots<Left, Right>>) {
-  proved require @has_moved_the_rest(before, moves) and @has_set(before, :everyone, [], false)
+  proved require @has_moved_the_rest(before, moves) and @has_equivalent_bans(before)
   claim @slot_count == old @slot_count and @next_number == old @next_number
-  claim @has_same_bans(old self)
+  claim @has_identical_bans(old self)
   claim every id: PairId {
     if (old self).get(id) is none { @get(id) is none } else { @get(id) == before.get(id) }
   }

@@ -3,7 +3,7 @@
 pub module
 
 import ./bans { Bans, is_lowest_first }
-import ./openings { Openings }
+import ./free_slots { FreeSlots }
 import ./seats { Seats }
 import ./slot_set { SlotSet }
 
@@ -160,7 +160,7 @@ pub type PairSlots<Left: Key + Copy + Owned, Right: Key + Copy + Owned> {
     mark_right_away,
     lift_left_marks,
     lift_right_marks,
-  ] { @has_same_bans(old self) }
+  ] { @has_identical_bans(old self) }
 
 pub fn PairSlots.new(slot_count: Size) -> PairSlots<Left, Right> {
   claim result.slot_count == slot_count
@@ -290,7 +290,7 @@ pub fn PairSlots.add(edit self, take left: Left, take right: Right) -> Added fai
 // Adds a pair in the slot that the caller chooses, and moves nothing.
 pub fn PairSlots.add_at(edit self, take left: Left, take right: Right, slot: Int) -> PairId
     fails Clash {
-  claim succeeds == (old self).is_open(old left, old right, slot)
+  claim succeeds == (old self).is_free_for_both(old left, old right, slot)
   claim if fails { identical(self, old self) }
   claim if fails clash { (old self).has_clash(old left, old right, slot, clash) }
   claim @slot_count == old @slot_count
@@ -372,7 +372,7 @@ pub fn PairSlots.empty_slot(edit self, slot: Int) -> List<Move> fails NotEmptied
   var journeys = Journeys.new()
   for at, id in leaving {
     invariant @has_traveled(old self, journeys, []) and @next_number == old @next_number
-    invariant identical(@bans, old @bans)
+    invariant @has_identical_bans(old self)
     invariant @has_moved_out_each(old self, leaving[..at])
     invariant every i in at..leaving.size {
       @has_room(leaving[i]) == (old self).has_room(leaving[i])

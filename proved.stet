@@ -158,20 +158,22 @@ pub fn pins_are_blamed_fairly(
 
 // Whether this is `table` with every pair unpinned.
 spec fn is_unpinned(unpinned: PairSlots<Text, Int>, table: PairSlots<Text, Int>) -> Bool {
-  unpinned.slot_count == table.slot_count and unpinned.has_same_bans(table) and every id: PairId {
-    if table.get(id) is some(pair) {
-      unpinned.get(id) == Pair { ..pair, is_pinned: false }
-    } else {
-      unpinned.get(id) is none
+  unpinned.slot_count == table.slot_count
+    and unpinned.has_identical_bans(table)
+    and every id: PairId {
+      if table.get(id) is some(pair) {
+        unpinned.get(id) == Pair { ..pair, is_pinned: false }
+      } else {
+        unpinned.get(id) is none
+      }
     }
-  }
 }
 
 // Nobody is moved for nothing: one of a moved pair's keys meets someone in the slot that it left.
 pub fn a_pair_only_moves_to_make_way(edit table: PairSlots<Text, Int>, left: Text, right: Int) {
   claim every id: PairId {
     if (old table).get(id) is some(was) and table.get(id)?.slot != was.slot {
-      not table.is_open(was.left, was.right, was.slot)
+      not table.is_free_for_both(was.left, was.right, was.slot)
     }
   }
 
@@ -208,14 +210,15 @@ pub fn bystanders_are_left_alone(edit table: PairSlots<Text, Int>, slot: Int) fa
 spec fn can_all_step_out(table: PairSlots<Text, Int>, slot: Int) -> Bool {
   every id: PairId {
     if table.get(id) is some(pair) and pair.slot == slot {
-      not pair.is_pinned and has_open_slot(table, id)
+      not pair.is_pinned and has_common_slot(table, id)
     }
   }
 }
 
-spec fn has_open_slot(table: PairSlots<Text, Int>, id: PairId) -> Bool {
+// Whether some slot is free for both of a pair's keys.
+spec fn has_common_slot(table: PairSlots<Text, Int>, id: PairId) -> Bool {
   table.get(id) is some(pair)
-    and any slot in 0..table.slot_count { table.is_open(pair.left, pair.right, slot) }
+    and any slot in 0..table.slot_count { table.is_free_for_both(pair.left, pair.right, slot) }
 }
 
 // Whoever mirrors a trade's moves misses nothing, and nobody in a third slot is disturbed.

@@ -1,6 +1,6 @@
 // Shows that no chain is usable, without following each one.
 //
-// A chain has to end at a key that's free in one of its two slots. In a full table with marks,
+// A chain has to end at a key that's free in one of its two slots. In a crowded table with marks,
 // there's often no such key, and then millions of chains may each go a long way to find a mark. But
 // they all pass through the same few keys, so it's quicker to look at those.
 

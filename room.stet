@@ -30,8 +30,8 @@ fn PairSlots.find_room(self, left: Left, right: Right) -> Room fails NoRoom {
   claim if fails NoRoom.chains_are_pinned { not @has_no_pins() }
   claim if fails NoRoom.keys_are_away { not @is_nobody_away() }
 
-  lefts = @openings(@lefts.row(left), @bans.lefts.row(left))
-  rights = @openings(@rights.row(right), @bans.rights.row(right))
+  lefts = @free_slots(@lefts.row(left), @bans.lefts.row(left))
+  rights = @free_slots(@rights.row(right), @bans.rights.row(right))
   if lefts.first_with(rights, @bans.lowest_open) is some(slot) { return Room { slot, moves: [] } }
 
   // If one key is full, the other's free slots aren't listed, since there may be very many.
@@ -57,12 +57,12 @@ fn PairSlots.find_room(self, left: Left, right: Right) -> Room fails NoRoom {
   fail :keys_are_away
 }
 
-fn PairSlots.openings(
+fn PairSlots.free_slots(
   self,
   taken: read Map<Int, PairId>?,
   marks: read SlotSet?,
-) -> Openings<PairId> {
-  Openings { slot_count: @slot_count, taken, marks, closed: @bans.closed }
+) -> FreeSlots<PairId> {
+  FreeSlots { slot_count: @slot_count, taken, marks, closed: @bans.closed }
 }
 
 // The best usable chain, if there's one. It fails if it finds that marks alone stop them all.
@@ -74,7 +74,7 @@ fn PairSlots.search(
   right_slots: [Int],
   pins: Pins,
 ) -> Chain? fails NoRoom {
-  proved require @has_no_open_slot(left, right)
+  proved require @has_no_common_slot(left, right)
     and @lists_free_slots(left, right, left_slots, right_slots)
   claim if fails reason {
     reason is :keys_are_away and not @has_unpinned_chain(left, right)

@@ -22,7 +22,7 @@ type Tip<Left, Right> = left(Left) | right(Right)
 
 // Chains that have come to `tip` through the same keys, by `length` pairs that no pin holds.
 // There's one for each of `slots` with each of `other_slots`. Its next pair is the one that the tip
-// has in the slot from `slots`, so the two lists trade places at every step.
+// has in the slot from `slots`, so the two lists change places at every step.
 type Bundle<Left: Owned, Right: Owned> {
   starts_at_left: Bool,
   length: Int,

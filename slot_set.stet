@@ -11,7 +11,7 @@ const last_leaf = first_leaf + (1 << 56) - 1
 pub type Slot = Int where 0 <= it < 1 << 56
 
 pub type SlotSet { nodes: Set<Int> }
-  claim every node in @nodes { is_full(@nodes, node) }
+  claim every node in @nodes { is_covered(@nodes, node) }
 
 pub fn SlotSet.new() -> SlotSet {
   claim every slot: Int { not result.has(slot) }
@@ -40,7 +40,7 @@ pub fn SlotSet.add(edit self, slot: Slot) {
   var node = first_leaf + slot
   @nodes.add(node)
   while node > 1 and @nodes.has(sibling(node)) {
-    invariant @nodes.has(node) and every stored in @nodes { is_full(@nodes, stored) }
+    invariant @nodes.has(node) and every stored in @nodes { is_covered(@nodes, stored) }
 
     node /= 2
     @nodes.add(node)
@@ -53,7 +53,10 @@ pub fn SlotSet.remove(edit self, slot: Slot) {
   var node = first_leaf + slot
   while @nodes.has(node) {
     invariant node == first_leaf + slot or 0 <= node < first_leaf
-    invariant every stored in @nodes { stored >= 1 and (stored == node or is_full(@nodes, stored)) }
+    invariant every stored in @nodes {
+      stored >= 1 and (stored == node or is_covered(@nodes, stored))
+    }
+
     invariant every leaf in first_leaf..=last_leaf {
       leaf == node or @nodes.has(leaf) == (leaf != first_leaf + slot and (old @nodes).has(leaf))
     }
@@ -102,7 +105,7 @@ fn sibling(node: Int) -> Int {
 }
 
 // Whether a node is a slot, or both its children are stored.
-spec fn is_full(nodes: Set<Int>, node: Int) -> Bool {
+spec fn is_covered(nodes: Set<Int>, node: Int) -> Bool {
   1 <= node <= last_leaf
     and (node >= first_leaf or (nodes.has(2 * node) and nodes.has(2 * node + 1)))
 }

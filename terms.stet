@@ -32,8 +32,7 @@ pub spec fn PairSlots.is_right_free(self, right: Right, slot: Int) -> Bool {
     and not @is_right_away(right, slot)
 }
 
-// Whether a slot is free for both keys.
-pub spec fn PairSlots.is_open(self, left: Left, right: Right, slot: Int) -> Bool {
+pub spec fn PairSlots.is_free_for_both(self, left: Left, right: Right, slot: Int) -> Bool {
   @is_left_free(left, slot) and @is_right_free(right, slot)
 }
 
@@ -75,12 +74,19 @@ pub spec fn PairSlots.has_made(
   moves: [Move],
   newcomer: PairId?,
 ) -> Bool {
-  @has_same_bans(before) and @has_moved(before, moves, newcomer)
+  @has_identical_bans(before) and @has_moved(before, moves, newcomer)
 }
 
-// Whether no mark or closed slot has been touched.
-pub spec fn PairSlots.has_same_bans(self, before: PairSlots<Left, Right>) -> Bool {
+// Whether no mark or closed slot has been touched, so that they're even stored as they were.
+pub spec fn PairSlots.has_identical_bans(self, before: PairSlots<Left, Right>) -> Bool {
   identical(@bans, before.bans)
+}
+
+// Whether the same keys are away in the same slots, and the same slots are closed. This says less
+// than `has_identical_bans`, and is for a refusal that has made some bans and lifted them again,
+// since nothing claims that they're then stored as they were.
+pub spec fn PairSlots.has_equivalent_bans(self, before: PairSlots<Left, Right>) -> Bool {
+  @has_set(before, :everyone, [], false)
 }
 
 // Whether these moves, and the arrival of `newcomer` if there's one, are all that's happened to
@@ -327,7 +333,8 @@ pub spec fn PairSlots.is_best_room(
   opaque
 
   if moves.size == 0 {
-    @is_open(left, right, slot) and every lower in 0..slot { not @is_open(left, right, lower) }
+    @is_free_for_both(left, right, slot)
+      and every lower in 0..slot { not @is_free_for_both(left, right, lower) }
   } else {
     @may_move(moves)
       and @may_land(moves)
@@ -451,7 +458,7 @@ pub spec fn PairSlots.has_set(
 
 // Whether every pair, mark and closed slot is as it was.
 pub spec fn PairSlots.is_unchanged(self, before: PairSlots<Left, Right>) -> Bool {
-  @has_moved(before, [], newcomer: none) and @has_set(before, :everyone, [], false)
+  @has_moved(before, [], newcomer: none) and @has_equivalent_bans(before)
 }
 
 pub spec fn PairSlots.are_slots(self, slots: [Int]) -> Bool {

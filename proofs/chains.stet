@@ -38,18 +38,19 @@ spec fn PairSlots.makes_room(self, left: Left, right: Right, room: Room) -> Bool
     and @vacates(room.moves, left, right, room.slot)
     and (every move in room.moves { not @fills(move, left, right, room.slot) })
     and every move in room.moves {
-      @is_free_for_either(left, right, move.from) and @is_free_for_either(left, right, move.to)
+      @is_vacant_for_either(left, right, move.from) and @is_vacant_for_either(left, right, move.to)
     }
 }
 
-// Whether the moves only trade slots, so that each key has as many free ones as before.
+// Whether the moves only swap slots, so that each key has as many free ones as before.
 spec fn is_a_swap(moves: [Move]) -> Bool {
   every one in moves {
     every other in moves { (one.to == other.from) == (one.from == other.to) }
   }
 }
 
-spec fn PairSlots.is_free_for_either(self, left: Left, right: Right, slot: Int) -> Bool {
+// Whether one of the keys has no pair in a slot, though a ban may keep it out.
+spec fn PairSlots.is_vacant_for_either(self, left: Left, right: Right, slot: Int) -> Bool {
   @id_by_left(left, slot) is none or @id_by_right(right, slot) is none
 }
 

@@ -3,7 +3,7 @@
 
 part of pairslots
 
-// The two pairs share no key, and the chain only trades slots.
+// The two pairs share no key, and the chain only swaps slots.
 proof fn PairSlots.room_is_kept(
   self,
   before: PairSlots<Left, Right>,
@@ -21,21 +21,21 @@ proof fn PairSlots.room_is_kept(
   if before.get(other) is some(pair) {
     chain = moves[..moves.size - 1]
     back = chain.map(move => Move { id: move.id, from: move.to, to: move.from })
-    before.trading_keeps_room(self, pair, chain)
-    @trading_keeps_room(before, pair, back)
+    before.swapping_keeps_room(self, pair, chain)
+    @swapping_keeps_room(before, pair, back)
   }
 }
 
 // Whether every pair that `later` has at one of these keys got there by these moves, or didn't
 // move.
-spec fn PairSlots.is_traded_for(
+spec fn PairSlots.is_swapped_for(
   self,
   later: PairSlots<Left, Right>,
   keys: Pair<Left, Right>,
   moves: [Move],
 ) -> Bool {
   later.slot_count == @slot_count
-    and identical(later.bans, @bans)
+    and later.has_identical_bans(self)
     and (every move in moves {
       @get(move.id) is some(pair)
         and pair.slot == move.from
@@ -49,13 +49,13 @@ spec fn PairSlots.is_traded_for(
 }
 
 // If a key's free slot gets filled, the slot that its pair came from is free instead.
-proof fn PairSlots.trading_keeps_room(
+proof fn PairSlots.swapping_keeps_room(
   self,
   later: PairSlots<Left, Right>,
   keys: Pair<Left, Right>,
   moves: [Move],
 ) {
-  require is_a_swap(moves), @is_traded_for(later, keys, moves)
+  require is_a_swap(moves), @is_swapped_for(later, keys, moves)
   claim if @left_has_room(keys.left) { later.left_has_room(keys.left) }
   claim if @right_has_room(keys.right) { later.right_has_room(keys.right) }
 

@@ -20,7 +20,8 @@ proof fn each_slot_is_taken_over(
     and pair.right == right
     and pair.slot == slot
   claim every i in 0..moves.size {
-    before.get(moves[i].id) is some(was) and not after.is_open(was.left, was.right, was.slot)
+    before.get(moves[i].id) is some(was)
+      and not after.is_free_for_both(was.left, was.right, was.slot)
   } by {
     (left_free, right_free) = before.swapped_slots(left, slot, moves)
     prove before.is_chain_for(left, right, slot, moves)
@@ -90,7 +91,7 @@ spec fn are_free_to_go(table: Table, slot: Int, ids: [PairId]) -> Bool {
 
 // Whether these pairs still have their keys, and no other pair has changed at all.
 spec fn only_these_moved(start: Table, later: Table, ids: [PairId]) -> Bool {
-  later.slot_count == start.slot_count and later.has_same_bans(start) and every id: PairId {
+  later.slot_count == start.slot_count and later.has_identical_bans(start) and every id: PairId {
     if ids.has(id) {
       later.get(id)?.left == start.get(id)?.left and later.get(id)?.right == start.get(id)?.right
     } else {
@@ -103,13 +104,15 @@ spec fn only_these_moved(start: Table, later: Table, ids: [PairId]) -> Bool {
 proof fn still_needs_no_chain(start: Table, later: Table, slot: Int, ids: [PairId], at: Int) {
   require are_free_to_go(start, slot, ids), 0 <= at < ids.size
   require only_these_moved(start, later, ids[..at])
-  claim has_open_slot(later, ids[at])
+  claim has_common_slot(later, ids[at])
 
   prove not ids[..at].has(ids[at])
 
   if start.get(ids[at]) is some(pair) {
     prove every to in 0..start.slot_count {
-      if start.is_open(pair.left, pair.right, to) { later.is_open(pair.left, pair.right, to) }
+      if start.is_free_for_both(pair.left, pair.right, to) {
+        later.is_free_for_both(pair.left, pair.right, to)
+      }
     }
   }
 }
@@ -140,12 +143,12 @@ proof fn no_chain_is_needed(start: Table, slot: Int, ids: [PairId], count: Int) 
 
 proof fn moves_alone(before: Table, later: Table, id: PairId, moves: [Move]) {
   require later.has_moved_out(before, id, moves)
-  require has_open_slot(before, id)
+  require has_common_slot(before, id)
   claim moves.size == 1
 
   if before.get(id) is some(pair) and moves.size > 1 {
     prove every to in 0..before.slot_count {
-      if before.is_open(pair.left, pair.right, to) {
+      if before.is_free_for_both(pair.left, pair.right, to) {
         before.can_swap(pair.left, pair.right, to, to, moves.size - 2, :respected)
       }
     }

@@ -19,7 +19,7 @@ spec fn PairSlots.has_lifted_out(
   ids: [PairId],
   taken: [Pair<Left, Right>],
 ) -> Bool {
-  @lacks_only(start, ids) and start.has_pairs(ids, taken) and @has_same_bans(start)
+  @lacks_only(start, ids) and start.has_pairs(ids, taken) and @has_identical_bans(start)
 }
 
 // Whether the last move brings back a pair that was out, and the others are all else that's

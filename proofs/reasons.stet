@@ -3,7 +3,7 @@
 part of pairslots
 
 proof fn PairSlots.a_chain_ends_unless_keys_are_away(self, left: Left, right: Right) {
-  require @has_no_open_slot(left, right), @left_has_room(left), @right_has_room(right)
+  require @has_no_common_slot(left, right), @left_has_room(left), @right_has_room(right)
   claim if @is_nobody_away() { @has_unpinned_chain(left, right) }
 
   prove every a in 0..@slot_count {

@@ -12,12 +12,13 @@ spec fn PairSlots.will_do(self, left: Left, right: Right, chain: Chain, pins: Pi
   @is_route_for(left, right, route) and @is_usable_route(route, chain.length, pins)
 }
 
-spec fn PairSlots.has_no_open_slot(self, left: Left, right: Right) -> Bool {
-  every slot in 0..@slot_count { not @is_open(left, right, slot) }
+// Whether no slot is free for both keys.
+spec fn PairSlots.has_no_common_slot(self, left: Left, right: Right) -> Bool {
+  every slot in 0..@slot_count { not @is_free_for_both(left, right, slot) }
 }
 
 spec fn PairSlots.is_best_chain(self, left: Left, right: Right, chain: Chain, pins: Pins) -> Bool {
-  @has_no_open_slot(left, right) and @will_do(left, right, chain, pins) and every other: Chain {
+  @has_no_common_slot(left, right) and @will_do(left, right, chain, pins) and every other: Chain {
     if @will_do(left, right, other, pins) { chain <= other }
   }
 }
@@ -81,7 +82,7 @@ proof fn PairSlots.swaps_are_chains(
   length: Int,
   pins: Pins,
 ) {
-  require @has_no_open_slot(left, right)
+  require @has_no_common_slot(left, right)
   require @is_left_free(left, a), @is_right_free(right, b)
   claim @can_swap(left, right, a, b, length, pins)
     == (@will_do(
@@ -106,7 +107,7 @@ proof fn PairSlots.search_is_complete(
   limit: Int,
   pins: Pins,
 ) {
-  require @has_no_open_slot(left, right)
+  require @has_no_common_slot(left, right)
   require @is_sound(left, right, best, limit, pins),
     @misses_nothing(left, right, best, [], limit, pins)
   claim if best is :usable(chain) {

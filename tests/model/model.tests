@@ -42,7 +42,7 @@ fn Model.is_right_free(self, right: Int, slot: Int) -> Bool {
     and not @bans.has((:right(right), slot))
 }
 
-pub fn Model.is_open(self, left: Int, right: Int, slot: Int) -> Bool {
+pub fn Model.is_free_for_both(self, left: Int, right: Int, slot: Int) -> Bool {
   0 <= slot < @slot_count and @is_left_free(left, slot) and @is_right_free(right, slot)
 }
 
@@ -71,10 +71,10 @@ fn Model.flood(self, start: Row, a: Int, b: Int) -> List<Row> {
   }
 }
 
-// Tries every swap that starts at one of the two keys, and sees which of them leave a slot open.
+// Tries every swap that starts at one of the two keys, and sees which free a slot for both.
 pub fn Model.fewest_moves(self, left: Int, right: Int) -> Int? {
   slots = @slots()
-  if slots.any(slot => @is_open(left, right, slot)) { return 0 }
+  if slots.any(slot => @is_free_for_both(left, right, slot)) { return 0 }
   var sizes = List<Int>()
   for start in @rows.filter(row => row.left == left or row.right == right) {
     for other in slots.filter(slot => slot != start.slot) {
@@ -83,7 +83,7 @@ pub fn Model.fewest_moves(self, left: Int, right: Int) -> Int? {
       var swapped = self
       swapped.make(swapping(chain, start.slot, other))
       if swapped.breaks_a_ban() { continue }
-      if slots.any(slot => swapped.is_open(left, right, slot)) { sizes.push(chain.size) }
+      if slots.any(slot => swapped.is_free_for_both(left, right, slot)) { sizes.push(chain.size) }
     }
   }
 
@@ -122,7 +122,7 @@ fn swapping(chain: [Row], a: Int, b: Int) -> List<Move> {
 // Every best way to find room for two keys. The first is the one to take.
 pub fn Model.plans(self, left: Int, right: Int) -> List<Plan> {
   for slot in 0..@slot_count {
-    if @is_open(left, right, slot) { return [Plan { slot, moves: [] }] }
+    if @is_free_for_both(left, right, slot) { return [Plan { slot, moves: [] }] }
   }
 
   @shortest_chains(left, right)

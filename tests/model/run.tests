@@ -35,7 +35,7 @@ pub fn Run.add(edit self, left: Int, right: Int) {
     @reached.longest_tie = max(@reached.longest_tie, added.moves.size)
   }
 
-  for lower in 0..added.slot { expect not @model.is_open(left, right, lower) }
+  for lower in 0..added.slot { expect not @model.is_free_for_both(left, right, lower) }
   @reached.longest_chain = max(@reached.longest_chain, added.moves.size)
   @model.make(added.moves)
   @model.rows.push(Row { id: added.id, left, right, slot: added.slot })

@@ -66,7 +66,7 @@ const all_kinds: List<Whom> = [:everyone, :left(0), :right(0)]
 // Bans keys 0 and 0 from all but a few slots, and returns those. The runs between them are made of
 // these kinds of ban, in pieces that may overlap, and in no order.
 fn ban_runs(edit table: Table, kinds: [Whom], edit rng: random.Rng) -> List<Int> {
-  open = Set.of(List.filled_by(5, _ => rng.below(table.slot_count))).keys().sorted()
+  free = Set.of(List.filled_by(5, _ => rng.below(table.slot_count))).keys().sorted()
   var start = 0
   while start < table.slot_count {
     end = min(start + 1 + rng.below(30_000), table.slot_count)
@@ -77,8 +77,8 @@ fn ban_runs(edit table: Table, kinds: [Whom], edit rng: random.Rng) -> List<Int>
     start = end
   }
 
-  for kind in kinds { lift(edit table, kind, open) }
-  open
+  for kind in kinds { lift(edit table, kind, free) }
+  free
 }
 
 test "adding, emptying, marking and closing step over runs of bans" {
@@ -91,13 +91,13 @@ test "adding, emptying, marking and closing step over runs of bans" {
   )
 
   var table = Table.new(100_000), rng = random.new(seed)
-  open = ban_runs(edit table, kinds, edit rng)
+  free = ban_runs(edit table, kinds, edit rng)
   for _ in 0..2000 {
-    count = 1 + rng.below(open.size - 1)
-    for slot in open[..count] { expect table.add(0, 0).slot == slot }
+    count = 1 + rng.below(free.size - 1)
+    for slot in free[..count] { expect table.add(0, 0).slot == slot }
 
-    from = open[rng.below(count)]
-    moves: List<Move> = [moved(try table.id_by_left(0, from), from, open[count])]
+    from = free[rng.below(count)]
+    moves: List<Move> = [moved(try table.id_by_left(0, from), from, free[count])]
     if rng.below(4) == 0 {
       expect table.empty_slot(from) == moves
     } else {
@@ -115,11 +115,11 @@ test "a key that's full among runs of bans is refused at once, however free its 
     each((Whom.left(0), NoRoom.left_is_full, 1), (Whom.right(0), NoRoom.right_is_full, 2))
 
   var table = Table.new(100_000), rng = random.new(seed)
-  open = ban_runs(edit table, [kind], edit rng)
+  free = ban_runs(edit table, [kind], edit rng)
   oldest = table.add(0, 0).id
-  for _ in 1..open.size { _ = table.add(0, 0) }
+  for _ in 1..free.size { _ = table.add(0, 0) }
   for _ in 0..10_000 {
     expect table.add(Int(kind is :right(_)), Int(kind is :left(_))) fails reason
-    expect table.empty_slot(open[0]) fails NotEmptied.stuck(oldest, reason)
+    expect table.empty_slot(free[0]) fails NotEmptied.stuck(oldest, reason)
   }
 }

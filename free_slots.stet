@@ -3,25 +3,25 @@
 
 import ./slot_set { SlotSet }
 
-pub data Openings<V: Plain> {
+pub data FreeSlots<V: Plain> {
   slot_count: Size,
   taken: read Map<Int, V>?,
   marks: read SlotSet?,
   closed: read SlotSet,
 }
 
-pub spec fn Openings.has(self, slot: Int) -> Bool {
+pub spec fn FreeSlots.has(self, slot: Int) -> Bool {
   0 <= slot < @slot_count and not @is_taken(slot) and not @is_banned(slot)
 }
 
-fn Openings.is_taken(self, slot: Int) -> Bool { @taken is some(taken) and taken.has(slot) }
+fn FreeSlots.is_taken(self, slot: Int) -> Bool { @taken is some(taken) and taken.has(slot) }
 
-spec fn Openings.is_banned(self, slot: Int) -> Bool {
+spec fn FreeSlots.is_banned(self, slot: Int) -> Bool {
   @closed.has(slot) or (@marks is some(marks) and marks.has(slot))
 }
 
 // Steps over a run of closed slots, and then one of marks. Another ban may follow those.
-inline fn Openings.skip_bans(self, start: Size) -> Size {
+inline fn FreeSlots.skip_bans(self, start: Size) -> Size {
   claim result >= start and (result > start) == @is_banned(start)
   claim every slot in start..result { @is_banned(slot) }
 
@@ -30,7 +30,7 @@ inline fn Openings.skip_bans(self, start: Size) -> Size {
 }
 
 // The lowest that isn't below `start`.
-pub fn Openings.first_from(self, start: Size) -> Size? {
+pub fn FreeSlots.first_from(self, start: Size) -> Size? {
   claim never allocates
   claim if result is some(slot) { slot >= start and @has(slot) }
   claim every slot in start..(result else @slot_count) { not @has(slot) }
@@ -46,7 +46,7 @@ pub fn Openings.first_from(self, start: Size) -> Size? {
 }
 
 // The lowest that both keys have, and that isn't below `start`.
-pub fn Openings.first_with(self, other: Openings<V>, start: Size) -> Size? {
+pub fn FreeSlots.first_with(self, other: FreeSlots<V>, start: Size) -> Size? {
   require other.slot_count == @slot_count
   claim never allocates
   claim if result is some(slot) { @has(slot) and other.has(slot) }
@@ -65,7 +65,7 @@ pub fn Openings.first_with(self, other: Openings<V>, start: Size) -> Size? {
 }
 
 // Those that aren't below `start`, in order.
-pub fn Openings.list_from(self, start: Size) -> List<Int> {
+pub fn FreeSlots.list_from(self, start: Size) -> List<Int> {
   claim every slot in result { @has(slot) }
   claim every slot in start..@slot_count { not @has(slot) or result.has(slot) }
   claim result.is_sorted()

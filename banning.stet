@@ -14,7 +14,7 @@ fn PairSlots.ban(edit self, who: Who<Left, Right>, slots: [Int]) -> List<Move> f
 
   if not @has_slots(slots) { fail :no_such_slot }
   leaving = @ids_in_the_way(who, slots)
-  if leaving.first_where(id => @pairs[id].is_pinned) is some(id) { fail :pinned(id) }
+  @refuse_if_pinned(leaving)
 
   // A refusal mustn't lift a ban that was there before.
   fresh = slots.filter(slot => not @bans.has(who, slot))
@@ -32,9 +32,7 @@ fn PairSlots.ban(edit self, who: Who<Left, Right>, slots: [Int]) -> List<Move> f
     moves = @put_back(id, taken[at]) catch reason {
       proof @cannot_go_back(old self, who, slots, leaving[..at], id, reason)
       @bans.lift(who, fresh)
-      made = journeys.net_moves()
-      proof @net_moves_are_made(old self, journeys, made, leaving[at..])
-      @undo(made, proof_only(old self))
+      @undo(journeys, proof_only(old self), proof_only(leaving[at..]))
       @return_to_seats(leaving[at..], taken[at..], proof_only(old self))
       fail :stuck(id, reason)
     }

@@ -1,4 +1,5 @@
-// Adds up several rounds of moves, in which a pair may move more than once.
+// Adds up several rounds of moves, in which a pair may move more than once, so that emptying and
+// banning can report them as one round, or undo them.
 
 part of pairslots
 
@@ -42,4 +43,29 @@ fn Journeys.net_moves(self) -> List<Move> {
   }
 
   net
+}
+
+// Takes every pair back to where its journey started. Those that are `out` of the table stay out.
+fn PairSlots.undo(
+  edit self,
+  journeys: Journeys,
+  start: ProofOnly<PairSlots<Left, Right>>,
+  out: ProofOnly<[PairId]>,
+) {
+  proved require @has_traveled(start, journeys, out) and @has_equivalent_bans(start)
+  claim @slot_count == old @slot_count and @next_number == old @next_number
+  claim @has_identical_bans(old self)
+  claim every id: PairId {
+    if (old self).get(id) is none { @get(id) is none } else { @get(id) == start.get(id) }
+  }
+
+  moves = journeys.net_moves()
+  proof @net_moves_are_made(start, journeys, moves, out)
+  back = moves.map(move => Move { id: move.id, from: move.to, to: move.from })
+  prove every i in 0..moves.size {
+    back[i].id == moves[i].id and back[i].to == moves[i].from and back[i].from == moves[i].to
+  }
+
+  prove every id: PairId { is_moved(back, id) == is_moved(moves, id) }
+  @apply(back)
 }

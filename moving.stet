@@ -58,69 +58,3 @@ fn PairSlots.seat(edit self, id: PairId, take pair: Pair<Left, Right>) {
   @rights.put(pair.right, pair.slot, id)
   @pairs[id] = pair
 }
-
-// The pair's own slot isn't free for either of its keys, so no chain moves anything into it.
-fn PairSlots.move_out(edit self, id: PairId) -> List<Move> fails NoRoom {
-  proved require @get(id) is some(pair) and not pair.is_pinned
-  claim if fails { identical(self, old self) }
-  claim @next_number == old @next_number
-  claim if succeeds {
-    @has_made(old self, result, newcomer: none) and is_moved(result, id)
-  }
-
-  claim if succeeds { @has_moved_out(old self, id, result) }
-  claim if fails reason {
-    @get(id) is some(pair) and @has_no_room(pair.left, pair.right, reason)
-  }
-
-  claim if succeeds and (old self).get(id) is some(pair) {
-    every move in result {
-      move.to != pair.slot and (move.from != pair.slot or move.id == id)
-    }
-  }
-
-  claim if succeeds {
-    (old self).has_room(id)
-  } else {
-    not (@has_room(id) and @has_no_pins() and @is_nobody_away())
-  }
-
-  claim every other: PairId {
-    if other != id and (old self).get(other)?.slot == (old self).get(id)?.slot {
-      @has_room(other) == (old self).has_room(other)
-    }
-  }
-
-  pair = @pairs[id]
-  room = @find_room(pair.left, pair.right)
-  spec chain = room.moves
-  moves = room.moves + [Move { id, from: pair.slot, to: room.slot }]
-  prove moves[..moves.size - 1] == chain
-  @apply(moves)
-  prove every other: PairId {
-    if other != id and (old self).get(other)?.slot == (old self).get(id)?.slot {
-      @has_room(other) == (old self).has_room(other)
-    }
-  } by {
-    @room_is_kept(old self, id, moves, other)
-  }
-
-  moves
-}
-
-fn PairSlots.undo(edit self, moves: [Move], before: ProofOnly<PairSlots<Left, Right>>) {
-  proved require @has_moved_the_rest(before, moves) and @has_equivalent_bans(before)
-  claim @slot_count == old @slot_count and @next_number == old @next_number
-  claim @has_identical_bans(old self)
-  claim every id: PairId {
-    if (old self).get(id) is none { @get(id) is none } else { @get(id) == before.get(id) }
-  }
-
-  back = moves.map(move => Move { id: move.id, from: move.to, to: move.from })
-  prove every i in 0..moves.size {
-    back[i].id == moves[i].id and back[i].to == moves[i].from and back[i].from == moves[i].to
-  }
-
-  prove every id: PairId { is_moved(back, id) == is_moved(moves, id) }
-  @apply(back)
-}

@@ -7,9 +7,9 @@ import ./free_slots { FreeSlots }
 import ./seats { Seats }
 import ./slot_set { SlotSet }
 
-part banning, journeys, moving, reach, room, search, terms, trading
+part banning, emptying, journeys, moving, reach, room, search, terms, trading
 part proofs/chains, proofs/bundles, proofs/shortest, proofs/one_answer, proofs/hemmed_in
-part proofs/emptying, proofs/free_slots, proofs/reasons, proofs/putting_back, proofs/counting
+part proofs/journeys, proofs/emptying, proofs/reasons, proofs/putting_back, proofs/counting
 
 // Names one pair, wherever it moves. A table never gives out an id twice, but nothing ties an id to
 // its table, so use it only with the one that it came from.
@@ -365,42 +365,7 @@ pub fn PairSlots.empty_slot(edit self, slot: Int) -> List<Move> fails NotEmptied
     }
   }
 
-  if not 0 <= slot < @slot_count { fail :no_such_slot }
-  leaving = @ids_in(slot)
-  if leaving.first_where(id => @pairs[id].is_pinned) is some(id) { fail :pinned(id) }
-
-  var journeys = Journeys.new()
-  for at, id in leaving {
-    invariant @has_traveled(old self, journeys, []) and @next_number == old @next_number
-    invariant @has_identical_bans(old self)
-    invariant @has_moved_out_each(old self, leaving[..at])
-    invariant every i in at..leaving.size {
-      @has_room(leaving[i]) == (old self).has_room(leaving[i])
-    }
-
-    invariant every i in 0..at { (old self).has_room(leaving[i]) }
-    invariant if (old self).has_no_pins() { @has_no_pins() }
-    invariant every i in at..leaving.size { @get(leaving[i]) == (old self).get(leaving[i]) }
-    invariant every other: PairId {
-      @get(other)?.slot != slot or any i in at..leaving.size { leaving[i] == other }
-    }
-
-    spec before = self
-    spec earlier = journeys
-    moves = @move_out(id) catch reason {
-      proof @gets_stuck(old self, leaving[..at], id, reason)
-      made = journeys.net_moves()
-      proof @net_moves_are_made(old self, journeys, made, [])
-      @undo(made, proof_only(old self))
-      fail :stuck(id, reason)
-    }
-
-    journeys.record(moves)
-    proof @travels_on(old self, before, earlier, moves, journeys)
-    proof @one_more_moves_out(old self, before, leaving, at, moves)
-  }
-
-  journeys.net_moves()
+  @empty(slot)
 }
 
 // Sends every pair in each of two slots to the other, all at once, and returns their moves, oldest

@@ -1,82 +1,7 @@
-// Why the journeys that `empty_slot` and `ban` keep say exactly how the table has changed.
+// Why emptying moves each pair out by the rules, and why one pair's leaving neither gives another
+// pair there a free slot nor takes its last.
 
 part of pairslots
-
-spec fn Journeys.has_recorded(self, earlier: Journeys, round: [Move]) -> Bool {
-  (every move in round {
-    @moves.get(move.id) == Move { ..move, from: earlier.moves.get(move.id)?.from else move.from }
-  })
-    and every id: PairId {
-      is_moved(round, id) or @moves.get(id) == earlier.moves.get(id)
-    }
-}
-
-spec fn Journeys.nets_to(self, net: [Move]) -> Bool {
-  moves_each_once(net)
-    and (every move in net { @moves.get(move.id) == move and move.from != move.to })
-    and every id: PairId {
-      if @moves.get(id) is some(move) and move.from != move.to { is_moved(net, id) }
-    }
-}
-
-// Whether the journeys are all that has happened to the pairs, but that some are `out` of the
-// table.
-spec fn PairSlots.has_traveled(
-  self,
-  start: PairSlots<Left, Right>,
-  journeys: Journeys,
-  out: [PairId],
-) -> Bool {
-  @slot_count == start.slot_count and every id: PairId {
-    if out.has(id) {
-      @get(id) is none and journeys.moves.get(id) is none
-    } else if journeys.moves.get(id) is some(move) {
-      start.get(id) is some(pair)
-        and not pair.is_pinned
-        and pair.slot == move.from
-        and @get(id) == Pair { ..pair, slot: move.to }
-    } else {
-      @get(id) == start.get(id)
-    }
-  }
-}
-
-// Whether these moves are all that has happened to the pairs that are still in the table.
-spec fn PairSlots.has_moved_the_rest(self, start: PairSlots<Left, Right>, moves: [Move]) -> Bool {
-  @slot_count == start.slot_count
-    and start.may_move(moves)
-    and (every move in moves {
-      start.get(move.id) is some(pair) and @get(move.id) == Pair { ..pair, slot: move.to }
-    })
-    and every id: PairId {
-      @get(id) is none or is_moved(moves, id) or @get(id) == start.get(id)
-    }
-}
-
-proof fn PairSlots.travels_on(
-  self,
-  start: PairSlots<Left, Right>,
-  before: PairSlots<Left, Right>,
-  earlier: Journeys,
-  round: [Move],
-  journeys: Journeys,
-) {
-  require before.has_traveled(start, earlier, [])
-  require @has_made(before, round, newcomer: none), journeys.has_recorded(earlier, round)
-  claim @has_traveled(start, journeys, [])
-}
-
-proof fn PairSlots.net_moves_are_made(
-  self,
-  start: PairSlots<Left, Right>,
-  journeys: Journeys,
-  net: [Move],
-  out: [PairId],
-) {
-  require @has_traveled(start, journeys, out), journeys.nets_to(net)
-  claim @has_moved_the_rest(start, net)
-  claim if out.size == 0 { @has_moved(start, net, newcomer: none) }
-}
 
 proof fn PairSlots.one_more_moves_out(
   self,
@@ -102,4 +27,85 @@ proof fn PairSlots.gets_stuck(
   require @has_moved_out_each(start, earlier)
   require @get(id) is some(pair) and @has_no_room(pair.left, pair.right, reason)
   claim start.is_stuck_after(earlier, id, reason)
+}
+
+// The two pairs share no key, and the chain only swaps slots.
+proof fn PairSlots.room_is_kept(
+  self,
+  before: PairSlots<Left, Right>,
+  id: PairId,
+  moves: [Move],
+  other: PairId,
+) {
+  require moves.size > 0 and moves[moves.size - 1].id == id
+  require other != id
+    and before.get(other)?.slot == before.get(id)?.slot
+    and not is_moved(moves, other)
+  require is_a_swap(moves[..moves.size - 1]), @has_made(before, moves, newcomer: none)
+  claim @has_room(other) == before.has_room(other)
+
+  if before.get(other) is some(pair) {
+    chain = moves[..moves.size - 1]
+    back = chain.map(move => Move { id: move.id, from: move.to, to: move.from })
+    before.swapping_keeps_room(self, pair, chain)
+    @swapping_keeps_room(before, pair, back)
+  }
+}
+
+// Whether every pair that `later` has at one of these keys got there by these moves, or didn't
+// move.
+spec fn PairSlots.is_swapped_for(
+  self,
+  later: PairSlots<Left, Right>,
+  keys: Pair<Left, Right>,
+  moves: [Move],
+) -> Bool {
+  later.slot_count == @slot_count
+    and later.has_identical_bans(self)
+    and (every move in moves {
+      @get(move.id) is some(pair)
+        and pair.slot == move.from
+        and later.get(move.id) == Pair { ..pair, slot: move.to }
+    })
+    and every id: PairId {
+      if later.get(id) is some(pair) and (pair.left == keys.left or pair.right == keys.right) {
+        is_moved(moves, id) or @get(id) == pair
+      }
+    }
+}
+
+// If a key's free slot gets filled, the slot that its pair came from is free instead.
+proof fn PairSlots.swapping_keeps_room(
+  self,
+  later: PairSlots<Left, Right>,
+  keys: Pair<Left, Right>,
+  moves: [Move],
+) {
+  require is_a_swap(moves), @is_swapped_for(later, keys, moves)
+  claim if @left_has_room(keys.left) { later.left_has_room(keys.left) }
+  claim if @right_has_room(keys.right) { later.right_has_room(keys.right) }
+
+  prove every move in moves {
+    if @get(move.id)?.left == keys.left and @id_by_left(keys.left, move.to) is none {
+      later.is_left_free(keys.left, move.from)
+    }
+  }
+
+  prove every move in moves {
+    if @get(move.id)?.right == keys.right and @id_by_right(keys.right, move.to) is none {
+      later.is_right_free(keys.right, move.from)
+    }
+  }
+
+  prove every slot in 0..@slot_count {
+    if @is_left_free(keys.left, slot) {
+      later.is_left_free(keys.left, slot) or later.left_has_room(keys.left)
+    }
+  }
+
+  prove every slot in 0..@slot_count {
+    if @is_right_free(keys.right, slot) {
+      later.is_right_free(keys.right, slot) or later.right_has_room(keys.right)
+    }
+  }
 }

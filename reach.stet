@@ -6,16 +6,27 @@
 
 part of pairslots
 
-// How many keys `is_hemmed_in` should visit, once a search has made this many looks. That may come
-// to nothing, so it only gets a small share of the time, unless a few times as much would finish
-// it.
-fn PairSlots.keys_worth_visiting(self, looks: Int, looks_for_each: Int) -> Int {
-  proved require looks_for_each > 0
+// Visiting keys may come to nothing, so it normally gets an eighth as many looks as the search has
+// made. This number and the next only affect the time that a call takes, and never its answer.
+const search_looks_per_visit_look = 8
 
-  if @bans.is_nobody_away() { return 0 }  // Then every chain has an end.
-  paid_for = looks / looks_for_each
+// But a visit that's cut short shows nothing. So it may go to every key, once that would cost no
+// more than about this many times what the search has.
+const most_cost_to_finish = 8
+
+// How many keys `is_hemmed_in` may visit, once a search has made this many looks, or none if it
+// isn't worth trying. A look is at one key in one slot.
+fn PairSlots.keys_worth_visiting(self, looks: Int, looks_per_key: Int) -> Int? {
+  proved require looks_per_key > 0
+
+  if @bans.is_nobody_away() { return none }  // Then every chain has an end.
+  paid_for = looks / looks_per_key
+
+  // It can come to any key that has a pair, and it starts from two keys that may have none.
   all = @lefts.key_count() + @rights.key_count() + 2
-  if all / 8 <= paid_for { all } else { paid_for / 8 }
+  if all / most_cost_to_finish <= paid_for { return all }
+  share = paid_for / search_looks_per_visit_look
+  if share > 0 { share } else { none }
 }
 
 // Whether no chain could end, even with nothing pinned. It visits each key that can be reached by

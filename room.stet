@@ -25,11 +25,6 @@ fn PairSlots.find_room(self, left: Left, right: Right) -> Room fails NoRoom {
     if @has_chain(left, right, length) { succeeds and result.moves.size <= length }
   }
 
-  claim fails NoRoom.left_is_full == not @left_has_room(left)
-  claim fails NoRoom.right_is_full == (@left_has_room(left) and not @right_has_room(right))
-  claim if fails NoRoom.chains_are_pinned { not @has_no_pins() }
-  claim if fails NoRoom.keys_are_away { not @is_nobody_away() }
-
   lefts = @free_slots(@lefts.row(left), @bans.lefts.row(left))
   rights = @free_slots(@rights.row(right), @bans.rights.row(right))
   if lefts.first_with(rights, @bans.lowest_open) is some(slot) { return Room { slot, moves: [] } }
@@ -42,19 +37,20 @@ fn PairSlots.find_room(self, left: Left, right: Right) -> Room fails NoRoom {
   // marks.
   left_slots = lefts.list_from(lowest_left)
   right_slots = rights.list_from(lowest_right)
-  proof @a_chain_ends_unless_keys_are_away(left, right)
-  if @search(left, right, left_slots, right_slots, :respected) is some(chain) {
-    return @room_by(left, right, chain)
+  match @search(left, right, left_slots, right_slots, :respected) {
+    :best(chain) => @room_by(left, right, chain)
+    :no_chain(pins) => {
+      proof @a_chain_ends_unless_keys_are_away(left, right)
+      proof @no_pins_are_as_good_as_ignored(left, right)
+
+      // Pins are only to blame if there'd be a chain without them. The search may have ruled that
+      // out already, and if nobody's away, there always would be.
+      are_pins_to_blame = pins is :respected
+        and (@bans.is_nobody_away()
+          or @search(left, right, left_slots, right_slots, :ignored) is :best(_))
+      fail if are_pins_to_blame { NoRoom.chains_are_pinned } else { NoRoom.keys_are_away }
+    }
   }
-
-  proof @no_pins_are_as_good_as_ignored(left, right)
-
-  // Pins are only to blame if there'd be a chain without them, as there always is if nobody's away.
-  if @bans.is_nobody_away() or @search(left, right, left_slots, right_slots, :ignored) is not none {
-    fail :chains_are_pinned
-  }
-
-  fail :keys_are_away
 }
 
 fn PairSlots.free_slots(
@@ -63,53 +59,6 @@ fn PairSlots.free_slots(
   marks: read SlotSet?,
 ) -> FreeSlots<PairId> {
   FreeSlots { slot_count: @slot_count, taken, marks, closed: @bans.closed }
-}
-
-// The best usable chain, if there's one. It fails if it finds that marks alone stop them all.
-fn PairSlots.search(
-  self,
-  left: Left,
-  right: Right,
-  left_slots: [Int],
-  right_slots: [Int],
-  pins: Pins,
-) -> Chain? fails NoRoom {
-  proved require @has_no_common_slot(left, right)
-    and @lists_free_slots(left, right, left_slots, right_slots)
-  claim if fails reason {
-    reason is :keys_are_away and not @has_unpinned_chain(left, right)
-  }
-
-  claim if succeeds and result is some(chain) {
-    @is_best_chain(left, right, chain, pins) and @has_chain_with(left, right, chain.length, pins)
-  }
-
-  claim every length: Int {
-    if @has_chain_with(left, right, length, pins) {
-      succeeds and result is some(chain) and chain.length <= length
-    }
-  }
-
-  starts = @first_bundles(left, right, left_slots, right_slots)
-
-  // The limit doubles, so that no chain is followed much further than the shortest one goes.
-  var limit = 1, looks = 0
-  loop {
-    decreases max(@pairs.size + 1 - limit, 0)
-
-    best = @best_chain(proof_only(left), proof_only(right), starts, limit, pins, edit looks)
-    proof @search_is_complete(left, right, best, limit, pins)
-    match best {
-      :usable(chain) => return chain
-      :too_long => limit *= 2
-      :blocked => return none
-    }
-
-    most_keys = @keys_worth_visiting(looks, left_slots.size + right_slots.size)
-    if most_keys > 0 and @is_hemmed_in(left, right, left_slots, right_slots, most_keys) {
-      fail :keys_are_away
-    }
-  }
 }
 
 fn PairSlots.route(self, left: Left, right: Right, chain: Chain) -> Route {

@@ -11,6 +11,10 @@ data Chain { length: Int, left_free: Int, right_free: Int, starts_at_left: Bool 
 
 Chain is Ordered
 
+// What a search finds. If no chain is usable, it says with what view of the pins that holds, since
+// a search that respects them may learn that there'd be none even if they were ignored.
+type Finding = best(Chain) | no_chain(Pins)
+
 // The best that has come of the chains that were followed.
 type Outcome = usable(Chain) | too_long | blocked
 
@@ -29,6 +33,52 @@ type Bundle<Left: Owned, Right: Owned> {
   tip: Tip<Left, Right>,
   slots: Frozen<List<Int>>,
   other_slots: Frozen<List<Int>>,
+}
+
+// Looks for the best usable chain among these free slots, none of which the keys have in common.
+fn PairSlots.search(
+  self,
+  left: Left,
+  right: Right,
+  left_slots: [Int],
+  right_slots: [Int],
+  pins: Pins,
+) -> Finding {
+  proved require @has_no_common_slot(left, right)
+    and @lists_free_slots(left, right, left_slots, right_slots)
+  claim if result is :best(chain) {
+    @is_best_chain(left, right, chain, pins) and @has_chain_with(left, right, chain.length, pins)
+  }
+
+  claim every length: Int {
+    if @has_chain_with(left, right, length, pins) {
+      result is :best(chain) and chain.length <= length
+    }
+  }
+
+  claim if result is :no_chain(:ignored) { not @has_unpinned_chain(left, right) }
+
+  starts = @first_bundles(left, right, left_slots, right_slots)
+
+  // The limit doubles, so that no chain is followed much further than the shortest one goes.
+  var limit = 1, looks = 0
+  loop {
+    decreases max(@pairs.size + 1 - limit, 0)
+
+    best = @best_chain(proof_only(left), proof_only(right), starts, limit, pins, edit looks)
+    proof @search_is_complete(left, right, best, limit, pins)
+    match best {
+      :usable(chain) => return :best(chain)
+      :blocked => return :no_chain(pins)
+      :too_long => limit *= 2
+    }
+
+    // Before following the chains twice as far, it may be quicker to show that none of them ends.
+    if @keys_worth_visiting(looks, left_slots.size + right_slots.size) is some(most_keys)
+        and @is_hemmed_in(left, right, left_slots, right_slots, most_keys) {
+      return :no_chain(:ignored)
+    }
+  }
 }
 
 // Bundles that hold every chain between them. The left key's lowest free slot often has the best

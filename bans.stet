@@ -1,7 +1,7 @@
 // Who is kept out of which slots. A mark bans one key from a slot, and closing it bans everyone.
 
 import ./marks { Marks }
-import ./slot_set { SlotSet }
+import ./slot_set { SlotSet, is_slot }
 
 pub type Who<Left, Right> = left(Left) | right(Right) | everyone
 
@@ -10,7 +10,9 @@ pub type Bans<Left: Key + Copy + Owned, Right: Key + Copy + Owned> {
   pub readonly lefts: Marks<Left>,
   pub readonly rights: Marks<Right>,
   pub readonly closed: SlotSet,
-  // A search starts here, so that closing the slots whose time has passed doesn't slow it down.
+  // Every slot below this is closed, as when the slots whose time has passed are closed one by one.
+  // `closed.skip(0)` would find it in some dozens of lookups, but that's a large part of a simple
+  // `add`. So it's kept up to date here, for `find_room` to start from.
   pub readonly lowest_open: Size,
 }
   claim every slot in 0..@lowest_open { @closed.has(slot) }
@@ -54,8 +56,11 @@ pub fn Bans.slots(self, who: Who<Left, Right>) -> List<Int> {
   slots.sorted()
 }
 
+// This and `lift` need a plain `require`. A `proved require` on any pub function, even in a private
+// module, has each importer's release prove the package's claims again, which test/importers.sh
+// catches. The `never panics` claims of the public calls show that theirs meet it.
 pub fn Bans.add(edit self, who: Who<Left, Right>, slots: [Int]) {
-  require slots.all(slot => 0 <= slot < 1 << 56)
+  require slots.all(is_slot)
   claim @has_set(old self, who, slots, true)
 
   for at, slot in slots {
@@ -72,7 +77,7 @@ pub fn Bans.add(edit self, who: Who<Left, Right>, slots: [Int]) {
 }
 
 pub fn Bans.lift(edit self, who: Who<Left, Right>, slots: [Int]) {
-  require slots.all(slot => 0 <= slot < 1 << 56)
+  require slots.all(is_slot)
   claim @has_set(old self, who, slots, false)
 
   for at, slot in slots {

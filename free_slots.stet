@@ -45,7 +45,8 @@ pub fn FreeSlots.first_from(self, start: Size) -> Size? {
   none
 }
 
-// The lowest that both keys have, and that isn't below `start`.
+// The lowest that both keys have, and that isn't below `start`. The `require` has to be a plain
+// one, or importers' releases would break, as the comment on `Bans.add` explains.
 pub fn FreeSlots.first_with(self, other: FreeSlots<V>, start: Size) -> Size? {
   require other.slot_count == @slot_count
   claim never allocates

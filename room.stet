@@ -27,11 +27,12 @@ fn PairSlots.find_room(self, left: Left, right: Right) -> Room fails NoRoom {
 
   lefts = @free_slots(@lefts.row(left), @bans.lefts.row(left))
   rights = @free_slots(@rights.row(right), @bans.rights.row(right))
-  if lefts.first_with(rights, @bans.lowest_open) is some(slot) { return Room { slot, moves: [] } }
+  start = @bans.lowest_open  // No lower slot is free for anyone.
+  if lefts.first_with(rights, start) is some(slot) { return Room { slot, moves: [] } }
 
   // If one key is full, the other's free slots aren't listed, since there may be very many.
-  lowest_left = lefts.first_from(0) else fail :left_is_full
-  lowest_right = rights.first_from(0) else fail :right_is_full
+  lowest_left = lefts.first_from(start) else fail :left_is_full
+  lowest_right = rights.first_from(start) else fail :right_is_full
 
   // No slot is free for both, so there are no more slots to list than the keys have pairs and
   // marks.

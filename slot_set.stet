@@ -3,12 +3,17 @@
 // The slots are the leaves of a binary tree, in which node n has the children 2n and 2n + 1. A node
 // is stored if all the slots below it are members, so there are under two nodes for each member.
 
-const first_leaf = 1 << 57
+// A table's `slot_count` is a Size, so it can have this many slots, which is 2^56.
+const most_slots = Size.largest()
 
-// No table has a slot beyond this leaf, so a run never reaches the tree's right edge.
-const last_leaf = first_leaf + (1 << 56) - 1
+pub type Slot = Int where 0 <= it < most_slots
 
-pub type Slot = Int where 0 <= it < 1 << 56
+// Whether any table could have this slot.
+pub fn is_slot(number: Int) -> Bool { Slot.of(number) is not none }
+
+// The tree has twice as many leaves as there can be slots, so a run never reaches its right edge.
+const first_leaf = 2 * most_slots
+const last_leaf = first_leaf + most_slots - 1
 
 pub type SlotSet { nodes: Set<Int> }
   claim every node in @nodes { is_covered(@nodes, node) }
@@ -23,7 +28,7 @@ pub fn SlotSet.is_empty(self) -> Bool { @nodes.is_empty() }
 
 // An empty set hashes nothing.
 pub fn SlotSet.has(self, slot: Int) -> Bool {
-  not @is_empty() and 0 <= slot < 1 << 56 and @nodes.has(first_leaf + slot)
+  not @is_empty() and is_slot(slot) and @nodes.has(first_leaf + slot)
 }
 
 // In no particular order.

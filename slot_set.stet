@@ -9,7 +9,7 @@ const most_slots = Size.largest()
 pub type Slot = Int where 0 <= it < most_slots
 
 // Whether any table could have this slot.
-pub fn is_slot(number: Int) -> Bool { Slot.of(number) is not none }
+pub inline fn is_slot(number: Int) -> Bool { 0 <= number < most_slots }
 
 // The tree has twice as many leaves as there can be slots, so a run never reaches its right edge.
 const first_leaf = 2 * most_slots
